@@ -1,0 +1,66 @@
+// Cells, and a rectangle that has a value for each.
+
+// Columns count east and rows count south, from 0 at the map's northwest corner.
+pub data Cell { column: Int, row: Int }
+
+pub data Step { east: Int = 0, south: Int = 0 }
+
+pub const sides = [Step { south: -1 }, Step { east: 1 }, Step { south: 1 }, Step { east: -1 }]
+
+pub fn Cell.moved(self, step: Step, times: Int = 1) -> Cell {
+  Cell { column: @column + step.east * times, row: @row + step.south * times }
+}
+
+// A rectangle of cells, which ends just before `right` and `bottom`.
+pub data Area { left: Int, top: Int, right: Int, bottom: Int }
+
+pub fn Area.of_size(columns: Int, rows: Int) -> Area {
+  Area { left: 0, top: 0, right: columns, bottom: rows }
+}
+
+pub fn Area.width(self) -> Int { @right - @left }
+pub fn Area.height(self) -> Int { @bottom - @top }
+
+pub fn Area.has(self, cell: Cell) -> Bool {
+  @left <= cell.column < @right and @top <= cell.row < @bottom
+}
+
+pub fn Area.grown(self, margin: Int) -> Area {
+  Area {
+    left: @left - margin,
+    top: @top - margin,
+    right: @right + margin,
+    bottom: @bottom + margin,
+  }
+}
+
+// Lists the cells in reading order.
+pub fn Area.cells(self) -> List<Cell> {
+  var cells = List<Cell>()
+  for row in @top..@bottom {
+    for column in @left..@right { cells.push(Cell { column, row }) }
+  }
+
+  cells
+}
+
+pub type Grid<T> { pub readonly area: Area, values: List<T> }
+
+pub fn Grid.new<T>(area: Area, value_at: fn(Cell) -> T) -> Grid<T> {
+  Grid { area, values: area.cells().map(cell => value_at(cell)) }
+}
+
+pub fn Grid.at<T: Copy>(self, cell: Cell) -> T { @values[@index_of(cell)] }
+pub fn Grid.set(edit self, cell: Cell, take value: T) { @values[@index_of(cell)] = value }
+
+fn Grid.index_of(self, cell: Cell) -> Int {
+  require @area.has(cell)
+
+  (cell.row - @area.top) * @area.width() + cell.column - @area.left
+}
+
+test "each cell keeps its own value, in an area that doesn't start at 0" {
+  area = Area.of_size(3, 2).grown(1)
+  grid = Grid.new(area, cell => cell)
+  expect area.cells().size == 20 and area.cells().all(cell => grid.at(cell) == cell)
+}
