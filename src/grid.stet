@@ -18,6 +18,11 @@ pub fn Area.of_size(columns: Int, rows: Int) -> Area {
   Area { left: 0, top: 0, right: columns, bottom: rows }
 }
 
+pub fn Area.square(northwest: Cell, side: Int) -> Area {
+  Cell { column, row } = northwest
+  Area { left: column, top: row, right: column + side, bottom: row + side }
+}
+
 pub fn Area.width(self) -> Int { @right - @left }
 pub fn Area.height(self) -> Int { @bottom - @top }
 
