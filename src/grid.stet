@@ -11,6 +11,10 @@ pub fn Cell.moved(self, step: Step, times: Int = 1) -> Cell {
   Cell { column: @column + step.east * times, row: @row + step.south * times }
 }
 
+pub fn Cell.neighbors(self) -> [Cell; 4] {
+  [@moved(sides[0]), @moved(sides[1]), @moved(sides[2]), @moved(sides[3])]
+}
+
 // A rectangle of cells, which ends just before `right` and `bottom`.
 pub data Area { left: Int, top: Int, right: Int, bottom: Int }
 
@@ -41,27 +45,68 @@ pub fn Area.grown(self, margin: Int) -> Area {
 
 // Lists the cells in reading order.
 pub fn Area.cells(self) -> List<Cell> {
+  claim every cell: Cell { result.has(cell) == @has(cell) }
+
   var cells = List<Cell>()
   for row in @top..@bottom {
-    for column in @left..@right { cells.push(Cell { column, row }) }
+    invariant every cell: Cell { cells.has(cell) == (@has(cell) and cell.row < row) }
+
+    for column in @left..@right {
+      invariant every cell: Cell {
+        cells.has(cell)
+          == (@has(cell) and (cell.row < row or (cell.row == row and cell.column < column)))
+      }
+
+      cells.push(Cell { column, row })
+    }
   }
 
   cells
 }
 
-pub type Grid<T> { pub readonly area: Area, values: List<T> }
+pub fn Area.all(self, holds: fn(Cell) -> Bool) -> Bool {
+  claim result == every cell: Cell {
+    if @has(cell) { holds(cell) }
+  }
 
-pub fn Grid.new<T>(area: Area, value_at: fn(Cell) -> T) -> Grid<T> {
-  Grid { area, values: area.cells().map(cell => value_at(cell)) }
+  for row in @top..@bottom {
+    invariant every cell: Cell {
+      if @has(cell) and cell.row < row { holds(cell) }
+    }
+
+    for column in @left..@right {
+      invariant every cell: Cell {
+        if @has(cell) and cell.row == row and cell.column < column { holds(cell) }
+      }
+
+      if not holds(Cell { column, row }) { return false }
+    }
+  }
+
+  true
 }
 
-pub fn Grid.at<T: Copy>(self, cell: Cell) -> T { @values[@index_of(cell)] }
-pub fn Grid.set(edit self, cell: Cell, take value: T) { @values[@index_of(cell)] = value }
+pub type Grid<T> { pub readonly area: Area, rows: List<List<T>> }
+  claim @rows.size == @area.bottom - @area.top
+  claim every row in @rows { row.size == @area.right - @area.left }
 
-fn Grid.index_of(self, cell: Cell) -> Int {
-  require @area.has(cell)
+pub fn Grid.new<T>(area: Area, value_at: fn(Cell) -> T) -> Grid<T> {
+  rows = List.filled_by(area.height(), south => {
+    List.filled_by(area.width(), east => value_at(Cell {
+      column: area.left + east,
+      row: area.top + south,
+    }))
+  })
 
-  (cell.row - @area.top) * @area.width() + cell.column - @area.left
+  Grid { area, rows }
+}
+
+pub fn Grid.at<T: Copy>(self, cell: Cell) -> T {
+  @rows[cell.row - @area.top][cell.column - @area.left]
+}
+
+pub fn Grid.set(edit self, cell: Cell, take value: T) {
+  @rows[cell.row - @area.top][cell.column - @area.left] = value
 }
 
 test "each cell keeps its own value, in an area that doesn't start at 0" {

@@ -1,0 +1,128 @@
+// Where a boat can get to from open water.
+//
+// A boat needs a square of water, `width` cells on a side. Its position is that square's northwest
+// cell, and it moves one cell north, east, south or west at a time.
+import ./chart { Chart }
+import ./grid { Area, Cell }
+
+part proofs/passage
+
+pub type Width = Int where 1 <= it <= 100_000_000  // the longest Length, in the smallest cells
+
+spec data Route { positions: List<Cell> }
+
+spec fn covers(position: Cell, width: Int, cell: Cell) -> Bool {
+  0 <= cell.column - position.column < width and 0 <= cell.row - position.row < width
+}
+
+spec fn is_afloat(chart: Chart, width: Int, position: Cell) -> Bool {
+  every cell: Cell {
+    if covers(position, width, cell) { chart.is_water(cell) }
+  }
+}
+
+spec fn is_beyond(map: Area, width: Int, position: Cell) -> Bool {
+  position.column + width <= map.left
+    or position.column >= map.right
+    or position.row + width <= map.top
+    or position.row >= map.bottom
+}
+
+spec fn are_adjacent(a: Cell, b: Cell) -> Bool {
+  (a.row == b.row and (a.column == b.column + 1 or b.column == a.column + 1))
+    or (a.column == b.column and (a.row == b.row + 1 or b.row == a.row + 1))
+}
+
+// A boat at `start` that follows the positions stays afloat, and ends up wholly beyond the map.
+spec fn leads_out(chart: Chart, width: Int, start: Cell, positions: [Cell]) -> Bool {
+  if not is_afloat(chart, width, start) { return false }
+  if positions.size == 0 { return is_beyond(chart.area(), width, start) }
+  are_adjacent(start, positions[0]) and leads_out(chart, width, positions[0], positions[1..])
+}
+
+spec fn can_leave(chart: Chart, width: Int, position: Cell) -> Bool {
+  any route: Route { leads_out(chart, width, position, route.positions) }
+}
+
+// A boat that lies over this cell can get out to open water.
+pub spec fn has_way_out(chart: Chart, width: Int, cell: Cell) -> Bool {
+  any position: Cell {
+    covers(position, width, cell) and can_leave(chart, width, position)
+  }
+}
+
+// Returns those of the cells that are cut off from open water.
+pub fn cut_off(chart: Chart, width: Width, cells: [Cell]) -> Set<Cell> {
+  require every cell in cells { chart.area().has(cell) }
+
+  claim every cell in cells { result.has(cell) == not has_way_out(chart, width, cell) }
+
+  positions = reachable_positions(chart, width)
+  var found = Set<Cell>()
+  for index, cell in cells {
+    invariant every done in cells[..index] { found.has(done) or has_way_out(chart, width, done) }
+    invariant every lost in found { not has_way_out(chart, width, lost) }
+
+    if not is_covered(cell, width, positions) { found.add(cell) }
+  }
+
+  found
+}
+
+fn is_covered(cell: Cell, width: Width, positions: Set<Cell>) -> Bool {
+  claim result == any position in positions { covers(position, width, cell) }
+
+  first = Cell { column: cell.column - width + 1, row: cell.row - width + 1 }
+  not Area.square(first, width).all(position => not positions.has(position))
+}
+
+fn boat_fits(chart: Chart, width: Width, position: Cell) -> Bool {
+  claim result == is_afloat(chart, width, position)
+
+  Area.square(position, width).all(cell => chart.is_water(cell))
+}
+
+// Floods inward from just beyond the map, and returns every position from which a boat can leave.
+fn reachable_positions(chart: Chart, width: Width) -> Set<Cell> {
+  claim every position: Cell {
+    result.has(position)
+      == (is_in_range(chart.area(), width, position) and can_leave(chart, width, position))
+  }
+
+  range = chart.area().grown(width)
+  var reached = Set<Cell>(), waiting = positions_beyond(chart.area(), width)
+  proof open_water_can_leave(chart, width)
+  while waiting.pop() is some(position) {
+    invariant every done in reached { range.has(done) and can_leave(chart, width, done) }
+    invariant every next in waiting {
+      if is_afloat(chart, width, next) { can_leave(chart, width, next) }
+    }
+
+    invariant misses_nothing(chart, width, reached, waiting)
+
+    if reached.has(position) or not range.has(position) { continue }
+    if not boat_fits(chart, width, position) { continue }
+    reached.add(position)
+    proof neighbors_can_leave(chart, width, position)
+    waiting.extend(position.neighbors())
+  }
+
+  prove every start: Cell, route: Route {
+    if is_in_range(chart.area(), width, start) and leads_out(chart, width, start, route.positions) {
+      reached.has(start)
+    }
+  } by {
+    route_is_found(chart, width, reached, start, route.positions)
+  }
+
+  reached
+}
+
+fn positions_beyond(map: Area, width: Width) -> List<Cell> {
+  claim every position: Cell {
+    result.has(position) == (is_in_range(map, width, position) and is_beyond(map, width, position))
+  }
+
+  overlapping = Area { ..map, left: map.left - width + 1, top: map.top - width + 1 }
+  map.grown(width).cells().filter(position => not overlapping.has(position))
+}
