@@ -6,3 +6,24 @@ import ./source
 pub const rock = Shore { mark: '#', reflection: 0.9 }
 
 pub fn sketch(rows: [Str]) -> Drawing { drawing.parse(source.lines(rows.join("\n")), [rock]) }
+
+// A small basin that opens to the south. A and B lie behind its wall, and C faces the entrance.
+pub const cove = """
+  cell 2
+  depth 4
+  limit 0.2
+  passage 4  // two cells
+  shore # reflects 0.9
+  shore : reflects 0.2
+  sea wind period 4.5 from 160 height 0.4
+  sea ferry period 7 from 200 height 0.2
+  map
+  ##::::::::####
+  #A.........C.#
+  #............#
+  #............#
+  #B...........#
+  ######.......#
+  ..............
+  ..............
+  """

@@ -1,0 +1,65 @@
+import ./sketches { cove }
+
+test "reads every setting" {
+  parsed = parse(cove.replace("\n", each("\n", " \r\n\n")))
+  expect parsed.sizes == Sizes { cell: 2, depth: 4, limit: 0.2, passage: 4 }
+  expect parsed.seas == [
+    Sea { name: "wind", period: 4.5, comes_from: 160.0, height: 0.4 },
+    Sea { name: "ferry", period: 7.0, comes_from: 200.0, height: 0.2 },
+  ]
+  expect parsed.berths.map(berth => berth.name).join("") == "ABC"
+  expect parsed.chart.shore_at(parsed.chart.area().cells()[2])
+    == Shore { mark: ':', reflection: 0.2 }
+}
+
+fn refusal(text: Str) -> Text {
+  _ = parse(text) catch Mistake(mistake) { return mistake.describe() }
+  "accepted"
+}
+
+test "each mistake is refused, with its line" {
+  (right, wrong, message) = each(
+    ("cell 2", "", "there's no cell line"),
+    ("cell 2", "cell 0", "line 1: expected meters"),
+    ("cell 2", "cell 2,5", "line 1: expected meters"),
+    ("cell 2", "cell 2.0004", "line 1: expected meters"),
+    ("cell 2", "cell 2 m", "line 1: expected a line such as `cell 2`"),
+    ("cell 2", "cells 2", "line 1: expected cell, depth"),
+    ("depth 4", "cell 2", "line 2: cell is given twice"),
+    ("passage 4", "passage 29", "line 9: the whole map is smaller"),
+    ("0.9", "90", "line 5: expected a reflection"),
+    ("shore :", "shore #", "line 6: shore # is given twice"),
+    ("shore :", "shore s", "line 6: expected a punctuation mark"),
+    ("4.5", "nan", "line 7: expected a period"),
+    ("160", "-20", "line 7: expected a direction"),
+    ("ferry", "wind", "line 8: sea wind is given twice"),
+    ("sea ", "// ", "there's no sea line"),
+    ("map", "", "there's no map"),
+  )
+  expect refusal(cove.replace(right, wrong)).starts_with(message)
+}
+
+test "a map needs rows and berths" {
+  settings = cove.cut_text("map").0
+  expect refusal("{settings}map") == "line 9: the map has no rows"
+  expect refusal("{settings}map\n...").starts_with("line 9: the map has no berths")
+}
+
+test "a passage is rounded up to whole cells, and berths that boats can't reach are refused" {
+  expect parse(cove.replace("passage 4", "passage 8")).boat_width() == 4
+  expect parse(cove.replace("passage 4", "passage 8.001")) fails harbor.Unreachable {
+    berths: ["A", "B"],
+    ..,
+  }
+}
+
+test "waves too short for the grid are refused" {
+  expect parse(cove.replace("cell 2", "cell 3")) fails sea.TooShort { sea: "wind", .. }
+}
+
+test "a damaged file is read or refused, with no panic" (position: u16, new_byte: u8?) {
+  var bytes = copy cove.bytes
+  index = Int(position) % bytes.size
+  if new_byte is some(byte) { bytes[index] = byte } else { bytes.truncate(index) }
+  _ = parse(bytes.utf8_lossy()) catch _ {}
+}
