@@ -1,0 +1,46 @@
+import ./harbor_file
+import ./sketches { cove, sketch }
+
+fn row_of(name: Str, heights: [Meters]) -> Pattern {
+  Pattern {
+    sea: Sea { name, period: 5.0, comes_from: 0.0, height: 1 },
+    heights: Grid.new(grid.Area.of_size(heights.size, 1), cell => heights[cell.column]),
+  }
+}
+
+test "one rough cell in one sea spoils a berth, and a wave at the limit doesn't" {
+  berth = sketch(["AA."]).berths[0]
+  solved = [row_of("a", [0.1, 0.1, 9]), row_of("b", [0, 0.201, 9]), row_of("c", [0.2, 0, 9])]
+  expect condition(berth, solved, 0.2) == Condition { height: 0.201, sea: "b", is_calm: false }
+  expect condition(berth, solved, 0.201).is_calm
+}
+
+test "each sea gets the pattern that it would get alone" {
+  site = harbor_file.parse(cove.replace("map", "sea gale period 4.5 from 250 height 1\nmap"))
+  together = patterns(site, site.chart)
+  expect together.map(pattern => pattern.sea.name).join(" ") == "wind gale ferry"
+  for listed in site.seas {
+    alone = Harbor.new(site.sizes, [listed], site.chart, site.berths)
+    expect together.has(patterns(alone, site.chart)[0])
+  }
+}
+
+test "a wall doubles the waves in front of it, stills them a quarter wave out, and shelters its lee" {
+  // In deep water, these waves are 18 m long.
+  water = "{".".repeat(41)}\n"
+  berth = (".".repeat(20) + "A" + ".".repeat(20)) + "\n"
+  site = harbor_file.parse("""
+    cell 1
+    depth 100
+    limit 0.25
+    passage 1
+    shore # reflects 1
+    sea north period 3.395 from 0 height 0.5
+    map
+    {berth}{water.repeat(3)}{berth}{"#".repeat(41)}
+    {berth}
+    """)
+  [node, front, lee] = conditions(site, patterns(site, site.chart)) else panic("three are drawn")
+  expect 0.8 < front.height < 1.2 and not front.is_calm
+  expect node.is_calm and lee.is_calm
+}
