@@ -11,7 +11,10 @@ import ./survey
 import ./units
 
 // Maps the waves in a harbor, and finds the breakwater that would calm the most berths.
-data Options { file: cli.File }
+data Options {
+  file: cli.File,
+  each_sea: Bool,  // print a map for each sea, not one for all
+}
 
 Options is cli.Cli { file as "HARBOR" }
 
@@ -19,10 +22,15 @@ const refused: u8 = 1
 const cannot_read: u8 = 2
 const cannot_write: u8 = 3
 
-fn findings(text: Str) -> Text {
+fn findings(text: Str, options: Options) -> Text {
   site = harbor_file.parse(text)
-  today = survey.conditions(site, survey.patterns(site, site.chart))
-  [report.seas(site), report.berths_today(site, today)].join("\n")
+  patterns = survey.patterns(site, site.chart)
+  sections = [
+    report.seas(site),
+    report.maps("today", site, site.chart, patterns, options.each_sea),
+    report.berths_today(site, survey.conditions(site, patterns)),
+  ]
+  sections.join("\n")
 }
 
 fn explain_short_waves(short: sea.TooShort) -> Text {
@@ -48,7 +56,7 @@ fn complain(exit_code: u8, message: Str) -> u8 {
 fn main() -> u8 {
   options = cli.read<Options>("calm-berths") catch e { return cli.report(e) }
   text = io.read_text(options.file.path()) catch e { return complain(cannot_read, "{e}") }
-  output = findings(text) catch e {
+  output = findings(text, options) catch e {
     return complain(refused, match e {
       source.Mistake(mistake) => mistake.describe()
       sea.TooShort(short) => explain_short_waves(short)

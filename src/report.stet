@@ -1,7 +1,9 @@
 // Words the findings for the keeper.
 import unicode
+import ./chart { Chart }
 import ./harbor { Harbor }
-import ./survey { Condition }
+import ./picture
+import ./survey { Condition, Pattern }
 import ./units
 
 pub fn seas(harbor: Harbor) -> Text {
@@ -17,6 +19,18 @@ pub fn seas(harbor: Harbor) -> Text {
   }
 
   unicode.format_table(rows, [:left, :right, :right, :right, :right])
+}
+
+pub fn maps(when: Str, harbor: Harbor, chart: Chart, patterns: [Pattern], each_sea: Bool) -> Text {
+  if not each_sea {
+    return "Highest wave in any sea, {when}\n{picture.draw(harbor, chart, patterns)}"
+  }
+
+  patterns
+    .map(
+      each => "Wave height in sea {each.sea.name}, {when}\n{picture.draw(harbor, chart, [each])}"
+    )
+    .join("\n")
 }
 
 pub fn berths_today(harbor: Harbor, today: [Condition]) -> Text {
