@@ -7,6 +7,10 @@ const water_mark = '.'
 
 pub data Berth { name: Text, mark: Char, cells: List<Cell> where not it.is_empty() }
 
+pub fn Berth.is_built_on(self, chart: Chart) -> Bool {
+  @cells.any(cell => not chart.is_water(cell))
+}
+
 pub data Drawing { chart: Chart, berths: List<Berth> }
 
 fn is_berth_mark(mark: Char) -> Bool { mark is 'A'..='Z' | 'a'..='z' | '0'..='9' }
@@ -44,7 +48,8 @@ fn check_row(row: Line, columns: Int, shores: [Shore]) {
   }
 }
 
-// A berth is a patch of cells that touch and have the same mark. They're sorted by their marks.
+// A berth is a patch of cells that have the same mark and share sides. Corners don't count, since a
+// breakwater could pass between those. The berths are sorted by their marks.
 fn find_berths(marks: Grid<Char>) -> List<Berth> {
   var berths = List<Berth>(), taken = Set<Cell>()
   for cell in marks.area.cells() {
@@ -63,7 +68,7 @@ fn patch_at(marks: Grid<Char>, start: Cell) -> List<Cell> {
   while waiting.pop() is some(cell) {
     if patch.has(cell) or not marks.area.has(cell) or marks.at(cell) != marks.at(start) { continue }
     patch.add(cell)
-    waiting.append(Area.square(cell, 1).grown(1).cells())
+    waiting.extend(cell.neighbors())
   }
 
   patch.keys()

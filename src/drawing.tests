@@ -8,9 +8,9 @@ test "berths are water, and so is everything beyond the map" {
   expect land.shore_at(Cell { column: 2, row: 1 }) == rock
 }
 
-test "touching marks make one berth, and separate ones are numbered" {
-  berths = sketch(["BBA..B", "..B..."]).berths
-  expect berths.map(berth => "{berth.name}:{berth.cells.size}").join(" ") == "A:1 B-1:3 B-2:1"
+test "marks that share a side make one berth, and separate ones are numbered" {
+  berths = sketch(["BBA..B", ".B..B."]).berths
+  expect berths.map(berth => "{berth.name}:{berth.cells.size}").join(" ") == "A:1 B-1:3 B-2:1 B-3:1"
 }
 
 fn refusal(rows: [Str]) -> Text {

@@ -43,10 +43,11 @@ pub fn Harbor.boat_width(self) -> passage.Width {
   @sizes.passage.units.ceil_div(@sizes.cell.units)
 }
 
-// On this chart, a boat can get from every part of every berth to open water.
+// On this chart, every berth is all water, and a boat can get from it to open water.
 pub spec fn Harbor.is_open_on(self, chart: Chart) -> Bool {
   every berth in @berths {
-    every cell in berth.cells { passage.has_way_out(chart, @boat_width(), cell) }
+    every cell in berth.cells { chart.is_water(cell) }
+      and any cell in berth.cells { passage.has_way_out(chart, @boat_width(), cell) }
   }
 }
 
@@ -55,5 +56,7 @@ pub fn Harbor.berths_cut_off(self, chart: Chart) -> List<Text> {
   claim result.is_empty() == @is_open_on(chart)
 
   lost = passage.cut_off(chart, @boat_width(), @berths.flat_map(berth => berth.cells))
-  @berths.filter(berth => berth.cells.any(cell => lost.has(cell))).map(berth => berth.name)
+  @berths
+    .filter(berth => berth.is_built_on(chart) or berth.cells.all(cell => lost.has(cell)))
+    .map(berth => berth.name)
 }
