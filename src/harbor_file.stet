@@ -1,6 +1,8 @@
 // Reads a harbor file: one setting on each line, then the word `map`, and then the map.
-import ./chart { Reflection, Shore }
+import ./breakwater { Breakwater }
+import ./chart { Chart, Reflection, Shore }
 import ./drawing
+import ./grid { Cell }
 import ./harbor { Harbor, Sizes }
 import ./sea { Bearing, Period, Sea }
 import ./source { Line, Mistake }
@@ -13,15 +15,19 @@ table Keyword | example: Str {
   passage     | "passage 10"
   shore       | "shore # reflects 0.9"
   sea         | "sea ferry period 6 from 225 height 0.3"
+  breakwater  | "breakwater mole from 12,30 to 20,34 reflects 0.4"
 }
+
+pub data HarborFile { harbor: Harbor, candidates: List<Breakwater> }
 
 type Settings {
   sizes: Map<Keyword, Length> = Map(),
   shores: List<Shore> = [],
   seas: List<Sea> = [],
+  breakwaters: List<(Line, Breakwater)> = [],
 }
 
-pub fn parse(text: Str) -> Harbor {
+pub fn parse(text: Str) -> HarborFile {
   lines = source.lines(text)
   map_at = lines.find_where(line => words_of(line) is ["map"])
     else fail Mistake { message: "there's no map. Put it last, below a line that says `map`" }
@@ -49,7 +55,24 @@ pub fn parse(text: Str) -> Harbor {
     fail lines[map_at].mistake("the whole map is smaller than the passage that boats need")
   }
 
-  Harbor.new(sizes, settings.seas, drawn.chart, drawn.berths)
+  for (line, candidate) in settings.breakwaters { check_placement(line, candidate, drawn.chart) }
+  HarborFile {
+    harbor: Harbor.new(sizes, settings.seas, drawn.chart, drawn.berths),
+    candidates: settings.breakwaters.map(((_, candidate)) => candidate),
+  }
+}
+
+fn check_placement(line: Line, candidate: Breakwater, land: Chart) {
+  map = land.area()
+  if not map.has(candidate.start) or not map.has(candidate.end) {
+    fail line.mistake(
+      "both ends have to be on the map, from 0,0 to {map.right - 1},{map.bottom - 1}"
+    )
+  }
+
+  if not candidate.cells().any(cell => land.is_water(cell)) {
+    fail line.mistake("this breakwater lies wholly on land")
+  }
 }
 
 // Leaves out any comment.
@@ -64,6 +87,8 @@ fn Settings.size_of(self, keyword: Keyword) -> Length {
 }
 
 fn Settings.add(edit self, line: Line) {
+  from line
+
   words = words_of(line)
   first = words.first() else return
   keyword = Keyword.from_name(first) else {
@@ -92,6 +117,20 @@ fn Settings.add(edit self, line: Line) {
         comes_from: parse_bearing(line, bearing),
         height: parse_length(line, height),
       })
+    }
+    (:breakwater, [name, "from", start, "to", end, "reflects", reflection]) => {
+      if @breakwaters.any(((_, each)) => each.name == name) {
+        fail line.mistake("breakwater {name} is given twice")
+      }
+
+      candidate = Breakwater {
+        name,
+        start: parse_cell(line, start),
+        end: parse_cell(line, end),
+        reflection: parse_reflection(line, reflection),
+      }
+
+      @breakwaters.push((line, candidate))
     }
     else => fail line.mistake("expected a line such as `{keyword.example}`")
   }
@@ -122,4 +161,12 @@ fn parse_reflection(line: Line, word: Str) -> Reflection {
 fn parse_mark(line: Line, word: Str) -> Char {
   if word.char_list() is [mark] and drawing.is_shore_mark(mark) { return mark }
   fail line.mistake("expected a punctuation mark other than a dot, but found `{word}`")
+}
+
+fn parse_cell(line: Line, word: Str) -> Cell {
+  if word.split(',').map(part => part.to_int()) is [some(column), some(row)] {
+    return Cell { column, row }
+  }
+
+  fail line.mistake("expected a column and a row, as in 12,30, but found `{word}`")
 }

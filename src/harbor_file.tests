@@ -1,7 +1,7 @@
 import ./sketches { cove }
 
 test "reads every setting" {
-  parsed = parse(cove.replace("\n", each("\n", " \r\n\n")))
+  parsed = parse(cove.replace("\n", each("\n", " \r\n\n"))).harbor
   expect parsed.sizes == Sizes { cell: 2, depth: 4, limit: 0.2, passage: 4 }
   expect parsed.seas == [
     Sea { name: "wind", period: 4.5, comes_from: 160.0, height: 0.4 },
@@ -39,6 +39,18 @@ test "each mistake is refused, with its line" {
   expect refusal(cove.replace(right, wrong)).starts_with(message)
 }
 
+test "reads a candidate, and refuses one that can't be built" {
+  line = "breakwater mole from 5,5 to 8,6 reflects 0.4\n"
+  start = Cell { column: 5, row: 5 }
+  end = Cell { column: 8, row: 6 }
+  expect parse(line + cove).candidates == [Breakwater { name: "mole", start, end, reflection: 0.4 }]
+  expect refusal(line + line + cove) == "line 2: breakwater mole is given twice"
+  expect refusal(line.replace("8,6", "8") + cove).starts_with("line 1: expected a column and a row")
+  expect refusal(line.replace("8,6", "0,5") + cove) == "line 1: this breakwater lies wholly on land"
+  expect refusal(line.replace("8,6", each("14,6", "8,-1", "9223372036854775807,0")) + cove)
+    == "line 1: both ends have to be on the map, from 0,0 to 13,7"
+}
+
 test "a map needs rows and berths" {
   settings = cove.cut_text("map").0
   expect refusal("{settings}map") == "line 9: the map has no rows"
@@ -46,7 +58,7 @@ test "a map needs rows and berths" {
 }
 
 test "a passage is rounded up to whole cells, and berths that boats can't reach are refused" {
-  expect parse(cove.replace("passage 4", "passage 8")).boat_width() == 4
+  expect parse(cove.replace("passage 4", "passage 8")).harbor.boat_width() == 4
   expect parse(cove.replace("passage 4", "passage 8.001")) fails harbor.Unreachable {
     berths: ["A", "B"],
     ..,
@@ -58,7 +70,7 @@ test "waves too short for the grid are refused" {
 }
 
 test "a damaged file is read or refused, with no panic" (position: u16, new_byte: u8?) {
-  var bytes = copy cove.bytes
+  var bytes = concat(["breakwater mole from 5,5 to 8,6 reflects 0.4\n", cove])
   index = Int(position) % bytes.size
   if new_byte is some(byte) { bytes[index] = byte } else { bytes.truncate(index) }
   _ = parse(bytes.utf8_lossy()) catch _ {}

@@ -23,7 +23,7 @@ const cannot_read: u8 = 2
 const cannot_write: u8 = 3
 
 fn findings(text: Str, options: Options) -> Text {
-  site = harbor_file.parse(text)
+  site = harbor_file.parse(text).harbor
   patterns = survey.patterns(site, site.chart)
   sections = [
     report.seas(site),

@@ -16,7 +16,7 @@ test "one rough cell in one sea spoils a berth, and a wave at the limit doesn't"
 }
 
 test "each sea gets the pattern that it would get alone" {
-  site = harbor_file.parse(cove.replace("map", "sea gale period 4.5 from 250 height 1\nmap"))
+  site = harbor_file.parse(cove.replace("map", "sea gale period 4.5 from 250 height 1\nmap")).harbor
   together = patterns(site, site.chart)
   expect together.map(pattern => pattern.sea.name).join(" ") == "wind gale ferry"
   for listed in site.seas {
@@ -39,7 +39,7 @@ test "a wall doubles the waves in front of it, stills them a quarter wave out, a
     map
     {berth}{water.repeat(3)}{berth}{"#".repeat(41)}
     {berth}
-    """)
+    """).harbor
   [node, front, lee] = conditions(site, patterns(site, site.chart)) else panic("three are drawn")
   expect 0.8 < front.height < 1.2 and not front.is_calm
   expect node.is_calm and lee.is_calm
