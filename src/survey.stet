@@ -78,5 +78,12 @@ pub fn conditions(harbor: Harbor, solved: [Pattern]) -> List<Condition> {
     any pattern in solved { pattern.sea == listed }
   }
 
+  claim result.size == harbor.berths.size
+  claim every index, berth in harbor.berths {
+    result[index].is_calm == every pattern in solved {
+      every cell in berth.cells { pattern.heights.at(cell) <= harbor.sizes.limit }
+    }
+  }
+
   harbor.berths.map(berth => condition(berth, solved, harbor.sizes.limit))
 }
