@@ -1,12 +1,14 @@
 import cli
 import io
 import system
+import ./breakwater { Breakwater }
 import ./harbor
-import ./harbor_file
+import ./harbor_file { HarborFile }
 import ./report
 import ./sea
 import ./source
 import ./sparse
+import ./study { Study }
 import ./survey
 import ./units
 
@@ -14,23 +16,45 @@ import ./units
 data Options {
   file: cli.File,
   each_sea: Bool,  // print a map for each sea, not one for all
+  show: Text?,     // map this candidate, not the recommended one
 }
 
-Options is cli.Cli { file as "HARBOR" }
+Options is cli.Cli { file as "HARBOR", show as "--show NAME" }
 
 const refused: u8 = 1
 const cannot_read: u8 = 2
 const cannot_write: u8 = 3
 
+data UnknownCandidate { name: Text }
+
 fn findings(text: Str, options: Options) -> Text {
-  site = harbor_file.parse(text).harbor
+  HarborFile { harbor: site, candidates } = harbor_file.parse(text)
+  requested = options.show.map(name => candidate_named(name, candidates))
+
   patterns = survey.patterns(site, site.chart)
-  sections = [
+  today = survey.conditions(site, patterns)
+  tried = Study.new(site, today, candidates)
+  var sections: List<Text> = [
     report.seas(site),
     report.maps("today", site, site.chart, patterns, options.each_sea),
-    report.berths_today(site, survey.conditions(site, patterns)),
+    report.berths_today(site, today),
+    report.candidates(site, today, tried),
   ]
+
+  // A study keeps no patterns, since it may try thousands of candidates, so this one is solved
+  // again.
+  if (requested else tried.recommended?.breakwater) is some(shown) {
+    built = shown.built_on(site.chart)
+    when = "with {shown.name} ({breakwater.mark})"
+    sections.push(report.maps(when, site, built, survey.patterns(site, built), options.each_sea))
+  }
+
+  sections.push(report.advice(site, today, tried.recommended))
   sections.join("\n")
+}
+
+fn candidate_named(name: Str, candidates: [Breakwater]) -> Breakwater {
+  candidates.first_where(candidate => candidate.name == name) else fail UnknownCandidate { name }
 }
 
 fn explain_short_waves(short: sea.TooShort) -> Text {
@@ -61,6 +85,7 @@ fn main() -> u8 {
       source.Mistake(mistake) => mistake.describe()
       sea.TooShort(short) => explain_short_waves(short)
       harbor.Unreachable(unreachable) => explain_unreachable(unreachable)
+      UnknownCandidate(unknown) => "no candidate is named {unknown.name}"
       sparse.Unsolved(_) => "the wave equation couldn't be solved accurately for this harbor"
     })
   }

@@ -42,3 +42,22 @@ test "a missing file is reported" with scenarios {
       == CommandResult { exit_code: 2, stderr: "calm-berths: \"x\": no such file or folder\n" }
   })
 }
+
+test "the recommended candidate is mapped, unless another is asked for" with scenarios {
+  mole = "breakwater mole from 6,5 to 10,5 reflects 0.3\n"
+  dam = "breakwater dam from 6,5 to 12,5 reflects 0.3\n"
+  with_harbor(dam + mole + cove, () => {
+    plain = run_command("harbor").stdout
+    expect plain.contains("\ndam from 6,5 to 12,5 reflects 0.3: ruled out, cuts off A B C\n")
+    expect plain.contains("\nHighest wave in any sea, with mole (●)\n")
+    expect plain.ends_with(
+      "Recommended: mole from 6,5 to 10,5 reflects 0.3\nCalm berths: 2 of 3, up from 0\nStill rough: C\n"
+    )
+
+    dammed = run_command("harbor --show dam --each-sea").stdout
+    expect dammed.count("Wave height in sea ") == 4
+    expect dammed.count("\n4 #B···········#\n5 ######●●●●●●●#\n") == 2
+    expect dammed.contains("Recommended: mole ")
+    expect run_command("harbor --show pier") == refusal("no candidate is named pier")
+  })
+}

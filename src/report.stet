@@ -1,8 +1,11 @@
 // Words the findings for the keeper.
 import unicode
+import ./breakwater { Breakwater }
 import ./chart { Chart }
+import ./effect { Effect }
 import ./harbor { Harbor }
 import ./picture
+import ./study { Study, Trial, calm_count }
 import ./survey { Condition, Pattern }
 import ./units
 
@@ -40,7 +43,71 @@ pub fn berths_today(harbor: Harbor, today: [Condition]) -> Text {
     rows.push([harbor.berths[index].name, "{condition.height} m", condition.sea, verdict])
   }
 
-  calm = today.count(condition => condition.is_calm)
+  calm = calm_count(today)
   "Calm berths today: {calm} of {today.size}, at a limit of {units.show(harbor.sizes.limit)}\n"
     + unicode.format_table(rows, [:left, :right])
+}
+
+pub fn candidates(harbor: Harbor, today: [Condition], tried: Study) -> Text {
+  if tried.ranked.is_empty() and tried.rejected.is_empty() {
+    return "There are no candidates to try. Add a `breakwater` line.\n"
+  }
+
+  var entries = tried.ranked.map(trial => trial_entry(harbor, today, trial))
+  for rejection in tried.rejected {
+    entries.push(
+      "{title(rejection.breakwater)}: ruled out, cuts off {rejection.cut_off.join(" ")}\n"
+    )
+  }
+
+  "Candidates, best first\n\n" + entries.join("\n")
+}
+
+// Berths are listed under these headings, in this order. Unchanged ones are left out.
+const headings: List<(Effect, Text, Text)> = [
+  (:calmed, "helps", "now calm"),
+  (:eased, "helps", ""),
+  (:worsened, "harms", ""),
+  (:spoiled, "harms", "no longer calm"),
+]
+
+fn trial_entry(harbor: Harbor, today: [Condition], trial: Trial) -> Text {
+  var rows = List<List<Text>>()
+  for (effect, verb, note) in headings {
+    for index, after in trial.berths {
+      before = today[index]
+      if Effect.between(before, after, harbor.sizes.limit) != effect { continue }
+      rows.push(["  {verb}", harbor.berths[index].name, "{before.height} → {after.height} m", note])
+    }
+  }
+
+  "{title(trial.breakwater)}: {calm_count(trial.berths)} of {today.size} calm\n"
+    + if rows.is_empty() { "  no berth changes much\n" } else { unicode.format_table(rows, []) }
+}
+
+fn title(candidate: Breakwater) -> Text {
+  Breakwater { name, start, end, reflection } = candidate
+  "{name} from {start.column},{start.row} to {end.column},{end.row} reflects {reflection}"
+}
+
+pub fn advice(harbor: Harbor, today: [Condition], recommended: Trial?) -> Text {
+  calm_today = calm_count(today)
+  if calm_today == today.size {
+    return "No breakwater is needed: every berth is calm today.\n"
+  }
+
+  best = recommended
+    else return "No breakwater is recommended: no candidate gives more calm berths and leaves all open.\n"
+
+  var text = "Recommended: {title(best.breakwater)}\n"
+    + "Calm berths: {calm_count(best.berths)} of {today.size}, up from {calm_today}\n"
+  var spoiled = List<Str>(), still_rough = List<Str>()
+  for index, berth in harbor.berths {
+    if best.berths[index].is_calm { continue }
+    if today[index].is_calm { spoiled.push(berth.name) } else { still_rough.push(berth.name) }
+  }
+
+  if not spoiled.is_empty() { text.add("No longer calm: {spoiled.join(" ")}\n") }
+  if not still_rough.is_empty() { text.add("Still rough: {still_rough.join(" ")}\n") }
+  text
 }
