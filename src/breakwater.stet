@@ -5,7 +5,13 @@ import ./grid { Cell }
 // The keeper's marks are ASCII, so this can't be mistaken for one.
 pub const mark = '●'
 
-pub data Breakwater { name: Text, start: Cell, end: Cell, reflection: Reflection }
+pub data Breakwater {
+  name: Text,
+  start: Cell,
+  end: Cell,
+  reflection: Reflection,
+  is_from_search: Bool = false,
+}
 
 // The cells nearest to its line. They touch at least at their corners, which stops waves and boats.
 pub fn Breakwater.cells(self) -> List<Cell> {

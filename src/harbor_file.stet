@@ -5,6 +5,7 @@ import ./drawing
 import ./grid { Cell }
 import ./harbor { Harbor, Sizes }
 import ./sea { Bearing, Period, Sea }
+import ./search { Search }
 import ./source { Line, Mistake }
 import ./units { Length, Meters }
 
@@ -16,6 +17,7 @@ table Keyword | example: Str {
   shore       | "shore # reflects 0.9"
   sea         | "sea ferry period 6 from 225 height 0.3"
   breakwater  | "breakwater mole from 12,30 to 20,34 reflects 0.4"
+  search      | "search length 24 every 4 reflects 0.4"
 }
 
 pub data HarborFile { harbor: Harbor, candidates: List<Breakwater> }
@@ -25,6 +27,7 @@ type Settings {
   shores: List<Shore> = [],
   seas: List<Sea> = [],
   breakwaters: List<(Line, Breakwater)> = [],
+  searches: List<(Line, Search)> = [],
 }
 
 pub fn parse(text: Str) -> HarborFile {
@@ -56,10 +59,14 @@ pub fn parse(text: Str) -> HarborFile {
   }
 
   for (line, candidate) in settings.breakwaters { check_placement(line, candidate, drawn.chart) }
-  HarborFile {
-    harbor: Harbor.new(sizes, settings.seas, drawn.chart, drawn.berths),
-    candidates: settings.breakwaters.map(((_, candidate)) => candidate),
+  for (line, wanted) in settings.searches {
+    if wanted.length < sizes.cell { fail line.mistake("the length is less than one cell") }
   }
+
+  site = Harbor.new(sizes, settings.seas, drawn.chart, drawn.berths)
+  named = settings.breakwaters.map(((_, candidate)) => candidate)
+  arms = search.arms(settings.searches.map(((_, wanted)) => wanted), site.chart, sizes.cell)
+  HarborFile { harbor: site, candidates: named + arms }
 }
 
 fn check_placement(line: Line, candidate: Breakwater, land: Chart) {
@@ -123,6 +130,12 @@ fn Settings.add(edit self, line: Line) {
         fail line.mistake("breakwater {name} is given twice")
       }
 
+      if name.starts_with(search.name_prefix) {
+        fail line.mistake(
+          "names that start with {search.name_prefix} are kept for searches. Choose another"
+        )
+      }
+
       candidate = Breakwater {
         name,
         start: parse_cell(line, start),
@@ -131,6 +144,15 @@ fn Settings.add(edit self, line: Line) {
       }
 
       @breakwaters.push((line, candidate))
+    }
+    (:search, ["length", length, "every", spacing, "reflects", reflection]) => {
+      wanted = Search {
+        length: parse_length(line, length),
+        spacing: parse_length(line, spacing),
+        reflection: parse_reflection(line, reflection),
+      }
+
+      @searches.push((line, wanted))
     }
     else => fail line.mistake("expected a line such as `{keyword.example}`")
   }

@@ -51,6 +51,16 @@ test "reads a candidate, and refuses one that can't be built" {
     == "line 1: both ends have to be on the map, from 0,0 to 13,7"
 }
 
+test "a search adds candidates, whose names can't clash with the keeper's" {
+  line = "search length 6 every 4 reflects 0.4\n"
+  names = parse(line + line.replace("6", "8") + cove).candidates.map(each => each.name)
+  expect names.size > parse(line + cove).candidates.size > 0
+  expect Set.of(names).size == names.size
+  expect refusal("breakwater arm-1 from 6,5 to 8,5 reflects 0\n" + cove)
+    .starts_with("line 1: names")
+  expect refusal(line.replace("6", "1.9") + cove) == "line 1: the length is less than one cell"
+}
+
 test "a map needs rows and berths" {
   settings = cove.cut_text("map").0
   expect refusal("{settings}map") == "line 9: the map has no rows"

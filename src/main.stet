@@ -15,6 +15,7 @@ import ./units
 // Maps the waves in a harbor, and finds the breakwater that would calm the most berths.
 data Options {
   file: cli.File,
+  all: Bool,       // list every arm that a search tries, not just the best
   each_sea: Bool,  // print a map for each sea, not one for all
   show: Text?,     // map this candidate, not the recommended one
 }
@@ -38,7 +39,7 @@ fn findings(text: Str, options: Options) -> Text {
     report.seas(site),
     report.maps("today", site, site.chart, patterns, options.each_sea),
     report.berths_today(site, today),
-    report.candidates(site, today, tried),
+    report.candidates(site, today, tried, options.all),
   ]
 
   // A study keeps no patterns, since it may try thousands of candidates, so this one is solved

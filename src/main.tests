@@ -61,3 +61,15 @@ test "the recommended candidate is mapped, unless another is asked for" with sce
     expect run_command("harbor --show pier") == refusal("no candidate is named pier")
   })
 }
+
+test "a search lists its five best arms, or all, beside the keeper's own" with scenarios {
+  set_time_limit(120s)
+  lines = "search length 10 every 12 reflects 0.3\nbreakwater stub from 6,5 to 6,5 reflects 1\n"
+  with_harbor(lines + cove, () => {
+    arms = harbor_file.parse(lines + cove).candidates.size - 1
+    brief = run_command("harbor").stdout
+    expect brief.count("\narm-") == 5 and brief.contains("\nstub from ")
+    expect brief.contains("--all lists {arms - 5} more") and brief.contains("Recommended: arm-")
+    expect run_command("harbor --all").stdout.count("\narm-") == arms
+  })
+}

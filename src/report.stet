@@ -48,19 +48,35 @@ pub fn berths_today(harbor: Harbor, today: [Condition]) -> Text {
     + unicode.format_table(rows, [:left, :right])
 }
 
-pub fn candidates(harbor: Harbor, today: [Condition], tried: Study) -> Text {
-  if tried.ranked.is_empty() and tried.rejected.is_empty() {
-    return "There are no candidates to try. Add a `breakwater` line.\n"
+// A search may try thousands of arms, so only this many are listed unless all are asked for.
+const listed_arms = 5
+
+pub fn candidates(harbor: Harbor, today: [Condition], tried: Study, lists_all: Bool) -> Text {
+  total = tried.ranked.size + tried.rejected.size
+  if total == 0 {
+    return "There are no candidates to try. Add a `breakwater` or a `search` line.\n"
   }
 
-  var entries = tried.ranked.map(trial => trial_entry(harbor, today, trial))
+  var entries = List<Text>(), arms_seen = 0
+  for trial in tried.ranked {
+    arms_seen += Int(trial.breakwater.is_from_search)
+    if trial.breakwater.is_from_search and arms_seen > listed_arms and not lists_all { continue }
+    entries.push(trial_entry(harbor, today, trial))
+  }
+
   for rejection in tried.rejected {
+    if rejection.breakwater.is_from_search and not lists_all { continue }
     entries.push(
       "{title(rejection.breakwater)}: ruled out, cuts off {rejection.cut_off.join(" ")}\n"
     )
   }
 
-  "Candidates, best first\n\n" + entries.join("\n")
+  if entries.size < total {
+    entries.push("--all lists {total - entries.size} more from the search.\n")
+  }
+
+  "Candidates, best first: {tried.ranked.size} solved, {tried.rejected.size} ruled out\n\n"
+    + entries.join("\n")
 }
 
 // Berths are listed under these headings, in this order. Unchanged ones are left out.
@@ -86,7 +102,7 @@ fn trial_entry(harbor: Harbor, today: [Condition], trial: Trial) -> Text {
 }
 
 fn title(candidate: Breakwater) -> Text {
-  Breakwater { name, start, end, reflection } = candidate
+  Breakwater { name, start, end, reflection, .. } = candidate
   "{name} from {start.column},{start.row} to {end.column},{end.row} reflects {reflection}"
 }
 

@@ -1,0 +1,74 @@
+// Proposes breakwaters: straight arms that run out from the shore in the eight compass directions.
+import ./breakwater { Breakwater }
+import ./chart { Chart, Reflection }
+import ./grid { Cell, Step }
+import ./units { Length }
+
+pub const name_prefix = "arm-"
+
+// Arms are at most `length` long, and those that run the same way start `spacing` apart or more.
+pub data Search { length: Length, spacing: Length, reflection: Reflection }
+
+const directions = [
+  Step { south: -1 },
+  Step { east: 1, south: -1 },
+  Step { east: 1 },
+  Step { east: 1, south: 1 },
+  Step { south: 1 },
+  Step { east: -1, south: 1 },
+  Step { east: -1 },
+  Step { east: -1, south: -1 },
+]
+
+pub fn arms(searches: [Search], chart: Chart, cell_size: Length) -> List<Breakwater> {
+  var found = List<Breakwater>(), seen = Set<(Cell, Cell, u64)>()
+  for search in searches {
+    length = F64(search.length.units) / F64(cell_size.units)
+    spacing = F64(search.spacing.units) / F64(cell_size.units)
+    for direction in directions {
+      for start in roots(chart, direction, spacing) {
+        end = tip(chart, start, direction, length) else continue
+
+        // An arm from shore to shore is found from both ends, and a short one by several searches.
+        if not seen.add((start, end, search.reflection.bits())) { continue }
+        seen.add((end, start, search.reflection.bits()))
+
+        name = "{name_prefix}{found.size + 1}"
+        found.push(Breakwater {
+          name,
+          start,
+          end,
+          reflection: search.reflection,
+          is_from_search: true,
+        })
+      }
+    }
+  }
+
+  found
+}
+
+// Returns water cells that have land right behind them. The spacing is in cells.
+fn roots(chart: Chart, direction: Step, spacing: F64) -> List<Cell> {
+  var found = List<Cell>()
+  for cell in chart.area().cells() {
+    if not chart.is_water(cell) or chart.is_water(cell.moved(direction, -1)) { continue }
+    if found.all(other => distance(cell, other) >= spacing) { found.push(cell) }
+  }
+
+  found
+}
+
+// Returns an arm's last cell, if it has room for one. It stops early at land or the map's edge.
+fn tip(chart: Chart, start: Cell, direction: Step, length: F64) -> Cell? {
+  shore = start.moved(direction, -1)
+  var last: Cell? = none, next = start
+  while chart.area().has(next) and chart.is_water(next) and distance(shore, next) <= length {
+    last = next
+    next = next.moved(direction)
+  }
+
+  last
+}
+
+fn distance(a: Cell, b: Cell) -> F64 { F64(a.column - b.column).hypot(F64(a.row - b.row)) }
