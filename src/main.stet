@@ -46,7 +46,9 @@ fn findings(text: Str, options: Options) -> Text {
   // again.
   if (requested else tried.recommended?.breakwater) is some(shown) {
     built = shown.built_on(site.chart)
-    when = "with {shown.name} ({breakwater.mark})"
+    is_ruled_out = tried.rejected.any(rejection => rejection.breakwater == shown)
+    warning = if is_ruled_out { ", which is ruled out" } else { "" }
+    when = "with {shown.name} ({breakwater.mark}){warning}"
     sections.push(report.maps(when, site, built, survey.patterns(site, built), options.each_sea))
   }
 

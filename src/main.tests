@@ -57,6 +57,7 @@ test "the recommended candidate is mapped, unless another is asked for" with sce
     dammed = run_command("harbor --show dam --each-sea").stdout
     expect dammed.count("Wave height in sea ") == 4
     expect dammed.count("\n4 #B···········#\n5 ######●●●●●●●#\n") == 2
+    expect dammed.count("with dam (●), which is ruled out\n") == 2
     expect dammed.contains("Recommended: mole ")
     expect run_command("harbor --show pier") == refusal("no candidate is named pier")
   })
