@@ -74,3 +74,17 @@ test "a search lists its five best arms, or all, beside the keeper's own" with s
     expect run_command("harbor --all").stdout.count("\narm-") == arms
   })
 }
+
+const klippviken: [u8] = embed "../examples/klippviken.harbor"
+
+test "the example gives the advice that the README shows" with scenarios {
+  set_time_limit(120s)
+  with_harbor(klippviken.utf8_lossy(), () => {
+    expect run_command("harbor").stdout.ends_with("""
+      Recommended: arm-54 from 26,19 to 33,12 reflects 0.4
+      Calm berths: 7 of 11, up from 3
+      Still rough: E J K L
+
+      """)
+  })
+}

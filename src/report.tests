@@ -1,10 +1,6 @@
 import ./harbor_file
-import ./sketches { cove }
+import ./sketches { conditions, cove }
 import ./units { Meters }
-
-fn conditions(heights: [Meters]) -> List<Condition> {
-  heights.map(height => Condition { height, sea: "wind", is_calm: height <= 0.2 })
-}
 
 // Returns the entry and the advice for a candidate that changes the cove's berths like this.
 fn wording(before: [Meters], after: [Meters]) -> (Text, Text) {

@@ -2,6 +2,8 @@
 import ./chart { Shore }
 import ./drawing { Drawing }
 import ./source
+import ./survey { Condition }
+import ./units { Meters }
 
 pub const rock = Shore { mark: '#', reflection: 0.9 }
 
@@ -27,3 +29,8 @@ pub const cove = """
   ..............
   ..............
   """
+
+// Berths with these waves, judged by the cove's limit.
+pub fn conditions(heights: [Meters]) -> List<Condition> {
+  heights.map(height => Condition { height, sea: "wind", is_calm: height <= 0.2 })
+}

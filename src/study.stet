@@ -61,9 +61,7 @@ pub fn Study.new(harbor: Harbor, today: [Condition], candidates: [Breakwater]) -
   }
 
   var ranked = parallel.map(allowed, candidate => Trial.new(harbor, candidate))
-  ranked.sort_by(
-    trial => (-calm_count(trial.berths), trial.spoiled_count(today), trial.highest_wave())
-  )
+  ranked.sort_by(trial => trial.rank(today))
   recommended: Trial? = if ranked.first() is some(best)
       and calm_count(best.berths) > calm_count(today) {
     best
@@ -85,12 +83,12 @@ fn Trial.new(harbor: Harbor, candidate: Breakwater) -> Trial {
   Trial { breakwater: candidate, berths: survey.conditions(harbor, patterns) }
 }
 
-fn Trial.spoiled_count(self, today: [Condition]) -> Int {
-  var count = 0
-  for index, berth in @berths { count += Int(today[index].is_calm and not berth.is_calm) }
-  count
-}
+// Lower is better: the most calm berths, then the fewest spoiled, then the mildest worst berth.
+fn Trial.rank(self, today: [Condition]) -> (Int, Int, Meters) {
+  claim result.0 == -calm_count(@berths)
 
-fn Trial.highest_wave(self) -> Meters {
-  @berths.map(berth => berth.height).max() else panic("a harbor has a berth")
+  var spoiled = 0
+  for index, berth in @berths { spoiled += Int(today[index].is_calm and not berth.is_calm) }
+  highest = @berths.map(berth => berth.height).max() else panic("a harbor has a berth")
+  (-calm_count(@berths), spoiled, highest)
 }

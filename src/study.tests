@@ -1,5 +1,5 @@
 import ./harbor_file
-import ./sketches { cove }
+import ./sketches { conditions, cove }
 
 // These reach across the entrance from the west. The dam closes it, the slit leaves one cell
 // where boats need two, and the mole leaves two.
@@ -35,4 +35,18 @@ test "of two equal candidates, the first is recommended" {
   twin = "breakwater twin from 10,5 to 6,5 reflects 0.3\n"
   study = study_of(twin + walls + cove)
   expect study.recommended?.breakwater.name == "twin"
+}
+
+test "ties go to the candidate that spoils fewer berths, and then to the lower wave" {
+  wall = harbor_file.parse(walls + cove).candidates[0]
+  today = conditions([0.1, 0.5, 0.5])
+  best_first: List<List<Meters>> = [
+    [0.2, 0.2, 0.2],
+    [0.1, 0.1, 0.4],
+    [0.1, 0.1, 0.9],
+    [0.3, 0.1, 0.1],
+  ]
+  ranks =
+    best_first.map(heights => Trial { breakwater: wall, berths: conditions(heights) }.rank(today))
+  expect ranks[0] < ranks[1] < ranks[2] < ranks[3]
 }
