@@ -18,3 +18,19 @@
 5. If a candidate costs me a calm berth, it's listed as harming that berth.
 6. The heights are those of the Helmholtz equation for my map, and each shore reflects as
    strongly as I said.
+
+## Other rules
+- Lengths have up to three decimals and run from 0.001 m to 100 km. Periods run from 0.1 to 3600 s.
+- Heights are rounded up to the millimeter before they're judged. A wave at the limit is calm.
+- A boat needs a square of water as wide as the passage, rounded up to whole cells, and the square
+  doesn't turn. So a diagonal channel has to be about 1.4 times as wide.
+- A berth is cut off if that square can reach none of its cells, or if any of them is built on.
+- A harbor is refused if a berth is cut off already, or the passage is wider than the whole map.
+- Marks make one berth if they share a side. Berths with the same mark are numbered in reading order.
+- Candidates are tried one at a time, never together. Each is one cell thick, and lets no wave through.
+- A named breakwater has to lie on the map and cover some water. Land that it crosses stays as it is.
+- An arm stops early at land or at the map's edge. Names that start with `arm-` are kept for arms.
+- Of candidates with as many calm berths, the one that spoils the fewest wins, then the one whose
+  roughest berth is calmest, and then the first, with named ones ahead of arms.
+- A berth is listed as helped or harmed if it crosses the limit, or its highest wave changes by a
+  tenth of the limit or more.

@@ -2,3 +2,87 @@
 
 Solves the standing pattern of waves in a small harbor, and chooses where an added breakwater would
 calm the most guest berths.
+
+    stet build -o tmp/calm-berths
+    tmp/calm-berths examples/klippviken.harbor
+    tmp/calm-berths examples/klippviken.harbor --each-sea --show west-mole
+
+It prints a map of today's wave heights, each berth's highest wave, the berths that each candidate
+helps or harms, a map with the best candidate in place, and its advice:
+
+    Recommended: arm-54 from 26,19 to 33,12 reflects 0.4
+    Calm berths: 7 of 11, up from 3
+    Still rough: E J K L
+
+| Option | |
+|-|-|
+| `--each-sea` | A map for each sea, in place of one with the highest wave of them all |
+| `--show NAME` | Maps this candidate, in place of the recommended one |
+| `--all` | Lists every arm that a search tries, and not just the best five |
+
+It exits with 1 if it refuses the harbor or the name after `--show`, with 2 for a wrong option or a
+file that can't be read, and with 3 if the output can't be written.
+
+## The harbor file
+
+    cell 2        // each character of the map is 2 m square
+    depth 4
+    limit 0.2     // the highest wave that a calm berth may have
+    passage 4     // the narrowest gap that boats can use
+    shore # reflects 0.9
+    shore : reflects 0.2
+    sea wind  period 4.5 from 160 height 0.4
+    sea ferry period 7   from 200 height 0.2
+    breakwater mole from 6,5 to 10,5 reflects 0.3
+    search length 10 every 2 reflects 0.3
+    map
+    ##::::::::####
+    #A.........C.#
+    #............#
+    #............#
+    #B...........#
+    ######.......#
+    ..............
+
+- Lengths are in meters and periods in seconds. A sea comes `from` a compass bearing, and its
+  `height` is from crest to trough, out in open water.
+- The map comes last, with north at the top. A dot is water. Any other ASCII punctuation mark is a
+  kind of shore, which `reflects` from 0 (nothing) to 1 (the whole height of a wave).
+- An ASCII letter or digit is a berth. Repeat it over the cells that the boat covers, since the
+  roughest of them counts. Separate patches of one letter become `B-1`, `B-2` and so on.
+- A `breakwater` is a straight candidate between two cells. They're given as `column,row`, counted
+  from 0 as on the printed maps.
+- A `search` tries arms of that `length` in eight directions, starting `every` so many meters along
+  the shore. You may have any number of both kinds of line.
+
+## What the model leaves out
+
+It solves the Helmholtz equation for regular waves in water of one depth, with no friction,
+breaking or overtopping, so it overstates sharp resonances. Real seas mix periods and directions:
+list a few near each one that matters. Everything beyond the map is open sea, so draw any land that
+shelters the harbor or hems in its entrance.
+
+A wavelength needs at least 10 cells, and shorter waves are refused. More is better: around a round
+island, heights are off by up to 15% of the arriving wave's at 12 cells, and 6% at 36.
+
+One period takes about 0.05 s on a map of 200 by 100 cells, and 12 s and 1 GB on one of 800 by 800.
+Each candidate costs that again, and they're solved on all cores at once.
+
+## What's proved, and what's tested
+
+Proved, taking the computed wave heights and wavelengths as given:
+- A berth is judged calm exactly if each of its cells meets the limit, with no listed sea left out.
+- With the recommended breakwater built, every berth is still all water, and a passage of the
+  stated width leads from it to open sea. Every candidate of which that's true is tried.
+- The recommended breakwater gives more calm berths than today, and as many as any that was tried.
+  If none is recommended, none of them gives more than today.
+- A berth that goes from calm to rough is classed as harmed.
+- No harbor is accepted with fewer than 10 cells to a wavelength. The cell size that's asked for is
+  the largest, to the millimeter, that suits every sea.
+
+Checked on every run: each solution is put back into the grid's equations, and the run is refused
+if it doesn't satisfy them.
+
+Only tested: the wavelengths and the wave heights (against exact answers for an empty sea, a channel
+and a round island), reading the file, which cells a breakwater covers, which arms a search
+proposes, how ties are broken, and the printed maps and text.
