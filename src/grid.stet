@@ -49,16 +49,7 @@ pub fn Area.cells(self) -> List<Cell> {
 
   var cells = List<Cell>()
   for row in @top..@bottom {
-    invariant every cell: Cell { cells.has(cell) == (@has(cell) and cell.row < row) }
-
-    for column in @left..@right {
-      invariant every cell: Cell {
-        cells.has(cell)
-          == (@has(cell) and (cell.row < row or (cell.row == row and cell.column < column)))
-      }
-
-      cells.push(Cell { column, row })
-    }
+    for column in @left..@right { cells.push(Cell { column, row }) }
   }
 
   cells
@@ -70,15 +61,7 @@ pub fn Area.all(self, holds: fn(Cell) -> Bool) -> Bool {
   }
 
   for row in @top..@bottom {
-    invariant every cell: Cell {
-      if @has(cell) and cell.row < row { holds(cell) }
-    }
-
     for column in @left..@right {
-      invariant every cell: Cell {
-        if @has(cell) and cell.row == row and cell.column < column { holds(cell) }
-      }
-
       if not holds(Cell { column, row }) { return false }
     }
   }

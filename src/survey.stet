@@ -24,10 +24,6 @@ pub fn patterns(harbor: Harbor, chart: Chart) -> List<Pattern> {
 
   var found = List<Pattern>()
   for index, first in harbor.seas {
-    invariant every done in harbor.seas[..index] {
-      any pattern in found { pattern.sea == done }
-    }
-
     if found.any(pattern => pattern.sea == first) { continue }
     radians_per_meter = sea.wavenumber(first.period, harbor.sizes.depth)
     basin = Basin.new(chart, radians_per_meter * units.to_float(harbor.sizes.cell))

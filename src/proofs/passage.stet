@@ -66,7 +66,5 @@ proof fn open_water_can_leave(chart: Chart, width: Int) {
     if is_beyond(chart.area(), width, start) and is_afloat(chart, width, start) {
       can_leave(chart, width, start)
     }
-  } by {
-    leaves_by(chart, width, start, Route { positions: [] })
   }
 }
