@@ -63,7 +63,8 @@ list a few near each one that matters. Everything beyond the map is open sea, so
 shelters the harbor or hems in its entrance.
 
 A wavelength needs at least 10 cells, and shorter waves are refused. More is better: around a round
-island, heights are off by up to 15% of the arriving wave's at 12 cells, and 6% at 36.
+island, the heights that were sampled are off by up to 15% of the arriving wave's at 12 cells, and
+6% at 36.
 
 One period takes about 0.05 s on a map of 200 by 100 cells, and 12 s and 1 GB on one of 800 by 800.
 Each candidate costs that again, and they're solved on all cores at once.
@@ -72,8 +73,8 @@ Each candidate costs that again, and they're solved on all cores at once.
 
 Proved, taking the computed wave heights and wavelengths as given:
 - A berth is judged calm exactly if each of its cells meets the limit, with no listed sea left out.
-- With the recommended breakwater built, every berth is still all water, and a passage of the
-  stated width leads from it to open sea. Every candidate of which that's true is tried.
+- With the recommended breakwater built, every berth is still all water, and a square as wide as the
+  passage (in whole cells) can float from it to open sea. Every such candidate is tried.
 - The recommended breakwater gives more calm berths than today, and as many as any that was tried.
   If none is recommended, none of them gives more than today.
 - A berth that goes from calm to rough is classed as harmed.
