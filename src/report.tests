@@ -1,3 +1,4 @@
+import ./grid { Grid }
 import ./harbor_file
 import ./sketches { conditions, cove }
 import ./units { Meters }
@@ -32,4 +33,92 @@ test "changes that don't cross the limit are listed too" {
   expect entry.ends_with("  helps  B  0.500 → 0.300 m\n  harms  A  0.300 → 0.400 m\n")
   expect advised.ends_with("up from 0\nStill rough: A B\n")
   expect wording([0.3, 0.3, 0.3], [0.3, 0.31, 0.3]).0.ends_with("\n  no berth changes much\n")
+}
+
+test "each sea is listed with its own numbers" {
+  expect seas(harbor_file.parse(cove).harbor) == """
+    sea    period  from  height  wavelength
+    wind    4.5 s  160°   0.4 m      24.4 m
+    ferry     7 s  200°   0.2 m      41.4 m
+
+    """
+}
+
+test "each berth's row has its own name, wave, sea and verdict" {
+  var today = conditions([0.2, 0.201, 1.5])
+  today[1].sea = "ferry"
+  expect berths_today(harbor_file.parse(cove).harbor, today) == """
+    Calm berths today: 1 of 3, at a limit of 0.2 m
+    berth  highest wave  in sea
+    A           0.200 m  wind    calm
+    B           0.201 m  ferry   rough
+    C           1.500 m  wind    rough
+
+    """
+}
+
+test "the advice only says that every berth is calm if none is rough" {
+  heights: List<Meters> = [each(0.2, 0.201), each(0.2, 0.201), each(0.2, 0.201)]
+  expected = if heights.has(0.201) {
+    "No breakwater is recommended: no candidate gives more calm berths and leaves all open.\n"
+  } else {
+    "No breakwater is needed: every berth is calm today.\n"
+  }
+
+  expect advice(harbor_file.parse(cove).harbor, conditions(heights), none) == expected
+}
+
+// Keeps each map's heading, and its row 2, which is all water between the cove's walls.
+fn cross_sections(printed: Str) -> Text {
+  printed.lines().filter(line => line.ends_with("today") or line.starts_with("2 ")).join("\n")
+}
+
+test "a sea's own map shows that sea alone, and the usual map shows the highest of them" {
+  site = harbor_file.parse(cove).harbor
+  west = Grid<Meters>.new(site.chart.area(), cell => if cell.column < 5 { 0.6 } else { 0 })
+  east = Grid<Meters>.new(site.chart.area(), cell => if cell.column > 8 { 0.4 } else { 0 })
+  patterns = [
+    Pattern { sea: site.seas[0], heights: west },
+    Pattern { sea: site.seas[1], heights: east },
+  ]
+  expect cross_sections(maps("today", site, site.chart, patterns, each_sea: true)) == """
+    Wave height in sea wind, today
+    2 #▒▒▒▒········#
+    Wave height in sea ferry, today
+    2 #········░░░░#
+    """
+  expect cross_sections(maps("today", site, site.chart, patterns, each_sea: false)) == """
+    Highest wave in any sea, today
+    2 #▒▒▒▒····░░░░#
+    """
+}
+
+test "the arms that are listed are the best five, and every named candidate is listed" {
+  file = harbor_file.parse("breakwater mole from 6,5 to 10,5 reflects 0.3\n" + cove)
+  mole = file.candidates[0]
+  today = conditions([0.3, 0.3, 0.3])
+  arms =
+    List.filled_by(7, index => Breakwater { ..mole, name: "arm-{index}", is_from_search: true })
+  tried = Study {
+    ranked: ([mole] + arms[..6] + [mole]).map(breakwater => Trial { breakwater, berths: today }),
+    rejected: [arms[6], mole].map(breakwater => study.Rejection { breakwater, cut_off: ["B"] }),
+    recommended: none,
+  }
+
+  (lists_all, names, ending) = each(
+    (
+      false,
+      "mole arm-0 arm-1 arm-2 arm-3 arm-4 mole mole",
+      "\n--all lists 2 more from the search.\n",
+    ),
+    (true, "mole arm-0 arm-1 arm-2 arm-3 arm-4 arm-5 mole arm-6 mole", ": ruled out, cuts off B\n"),
+  )
+  listed = candidates(file.harbor, today, tried, lists_all)
+  expect listed.starts_with("Candidates, best first: 8 solved, 2 ruled out\n")
+  expect listed.lines()
+      .filter(line => line.contains(" reflects "))
+      .map(line => line.cut(' ').0)
+      .join(" ")
+    == names
+  expect listed.ends_with(ending)
 }
