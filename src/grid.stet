@@ -73,7 +73,12 @@ pub type Grid<T> { pub readonly area: Area, rows: List<List<T>> }
   claim @rows.size == @area.bottom - @area.top
   claim every row in @rows { row.size == @area.right - @area.left }
 
-pub fn Grid.new<T>(area: Area, value_at: fn(Cell) -> T) -> Grid<T> {
+pub fn Grid.new<T: Copy>(area: Area, value_at: fn(Cell) -> T) -> Grid<T> {
+  claim result.area == area
+  claim every cell: Cell {
+    if area.has(cell) and value_at(cell) returns value { identical(result.at(cell), value) }
+  }
+
   rows = List.filled_by(area.height(), south => {
     List.filled_by(area.width(), east => value_at(Cell {
       column: area.left + east,
@@ -88,7 +93,14 @@ pub fn Grid.at<T: Copy>(self, cell: Cell) -> T {
   @rows[cell.row - @area.top][cell.column - @area.left]
 }
 
-pub fn Grid.set(edit self, cell: Cell, take value: T) {
+pub fn Grid.set<T: Copy>(edit self, cell: Cell, take value: T) {
+  claim @area == old @area
+  claim every other: Cell {
+    if @area.has(other) {
+      identical(@at(other), if other == cell { old value } else { (old self).at(other) })
+    }
+  }
+
   @rows[cell.row - @area.top][cell.column - @area.left] = value
 }
 

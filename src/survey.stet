@@ -1,8 +1,8 @@
 // The waves in each sea, and what they mean for each berth.
 import ./chart { Chart }
 import ./drawing { Berth }
-import ./grid { Grid }
-import ./harbor { Harbor }
+import ./grid { Cell, Grid }
+import ./harbor { Harbor, Sizes }
 import ./helmholtz { Basin }
 import ./sea { Period, Sea }
 import ./units { Length, Meters }
@@ -13,23 +13,61 @@ pub data Pattern { sea: Sea, heights: Grid<Meters> }
 // A berth's highest wave in any sea, and the sea that brings it.
 pub data Condition { height: Meters, sea: Text, is_calm: Bool }
 
+// The pattern is the one that its sea would get on this chart, if that sea were solved by itself.
+spec fn Pattern.is_solved_on(self, chart: Chart, sizes: Sizes) -> Bool {
+  radians_per_cell = sea.wavenumber(@sea.period, sizes.depth) * units.to_float(sizes.cell)
+  @is_solved_in(Basin.new(chart, radians_per_cell))
+}
+
+// Each height is the basin's for the sea's direction, times the sea's height, rounded up.
+spec fn Pattern.is_solved_in(self, basin: Basin) -> Bool {
+  opaque
+
+  basin.amplification(@sea.comes_from) returns amplification
+    and @heights.area == amplification.area
+    and every cell: Cell {
+      if amplification.area.has(cell) {
+        @heights.at(cell)
+          == Meters.from_float(amplification.at(cell) * units.to_float(@sea.height), :up)
+      }
+    }
+}
+
+spec fn are_solved_on(solved: [Pattern], harbor: Harbor, chart: Chart) -> Bool {
+  every pattern in solved {
+    harbor.seas.has(pattern.sea) and pattern.is_solved_on(chart, harbor.sizes)
+  }
+}
+
+spec fn has_every_sea(solved: [Pattern], seas: [Sea]) -> Bool {
+  every listed in seas {
+    any pattern in solved { pattern.sea == listed }
+  }
+}
+
 // Solves each of the harbor's seas, with the land as it is on this chart. Seas with the same period
 // share their equations, and come out side by side.
 pub fn patterns(harbor: Harbor, chart: Chart) -> List<Pattern> {
-  claim if succeeds {
-    every listed in harbor.seas {
-      any pattern in result { pattern.sea == listed }
-    }
-  }
+  claim if succeeds { has_every_sea(result, harbor.seas) }
+  claim if succeeds { are_solved_on(result, harbor, chart) }
 
   var found = List<Pattern>()
   for index, first in harbor.seas {
+    invariant has_every_sea(found, harbor.seas[..index])
+    invariant are_solved_on(found, harbor, chart)
+
     if found.any(pattern => pattern.sea == first) { continue }
     radians_per_meter = sea.wavenumber(first.period, harbor.sizes.depth)
     basin = Basin.new(chart, radians_per_meter * units.to_float(harbor.sizes.cell))
     found.push(pattern_in(basin, first))
     for later in harbor.seas[index + 1..] {
-      if later.period == first.period { found.push(pattern_in(basin, later)) }
+      invariant has_every_sea(found, harbor.seas[..index + 1])
+      invariant are_solved_on(found, harbor, chart)
+
+      if later.period == first.period {
+        prove identical(later.period, first.period)
+        found.push(pattern_in(basin, later))
+      }
     }
   }
 
@@ -38,7 +76,9 @@ pub fn patterns(harbor: Harbor, chart: Chart) -> List<Pattern> {
 
 // Heights are rounded up, so that rounding can't make a berth calm.
 fn pattern_in(basin: Basin, arriving: Sea) -> Pattern {
-  claim if succeeds { result.sea == arriving }
+  claim if succeeds {
+    identical(result.sea, arriving) and result.is_solved_in(basin)
+  }
 
   amplification = basin.amplification(arriving.comes_from)
   heights = Grid.new(amplification.area, cell => {
@@ -58,6 +98,16 @@ pub fn condition(berth: Berth, solved: [Pattern], limit: Length) -> Condition {
 
   claim result.is_calm == (result.height <= limit)
 
+  // The height is the berth's highest, and the sea that's named brings it.
+  claim every pattern in solved {
+    every cell in berth.cells { pattern.heights.at(cell) <= result.height }
+  }
+
+  claim any pattern in solved {
+    pattern.sea.name == result.sea
+      and any cell in berth.cells { pattern.heights.at(cell) == result.height }
+  }
+
   roughest = solved.max_by(pattern => height_at(berth, pattern).units) else panic("there's a sea")
   height = height_at(berth, roughest)
   Condition { height, sea: roughest.sea.name, is_calm: height <= limit }
@@ -70,11 +120,13 @@ fn height_at(berth: Berth, pattern: Pattern) -> Meters {
 // Returns the condition of each of the harbor's berths, in their order.
 pub fn conditions(harbor: Harbor, solved: [Pattern]) -> List<Condition> {
   // No berth is judged with a sea left out.
-  proved require every listed in harbor.seas {
-    any pattern in solved { pattern.sea == listed }
-  }
+  proved require has_every_sea(solved, harbor.seas)
 
   claim result.size == harbor.berths.size
+  claim every index, berth in harbor.berths {
+    result[index] == condition(berth, solved, harbor.sizes.limit)
+  }
+
   claim every index, berth in harbor.berths {
     result[index].is_calm == every pattern in solved {
       every cell in berth.cells { pattern.heights.at(cell) <= harbor.sizes.limit }

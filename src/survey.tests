@@ -44,3 +44,31 @@ test "a wall doubles the waves in front of it, stills them a quarter wave out, a
   expect 0.8 < front.height < 1.2 and not front.is_calm
   expect node.is_calm and lee.is_calm
 }
+
+// Returns the berth's condition in an empty sea, where the waves keep the height that they came
+// with.
+fn in_open_water(height: Length, comes_from: sea.Bearing, limit: Length) -> Condition {
+  drawn = sketch(["A"])
+  swell = Sea { name: "swell", period: 9.0, comes_from, height }
+  site =
+    Harbor.new(Sizes { cell: 1, depth: 4, limit, passage: 1 }, [swell], drawn.chart, drawn.berths)
+  conditions(site, patterns(site, site.chart))[0]
+}
+
+test "a berth in open water is rough if the sea is a millimeter over the limit" {
+  comes_from: sea.Bearing = each(0.0, 45.0, 200.0, 360.0)
+  expect not in_open_water(0.201, comes_from, limit: 0.2).is_calm
+  expect in_open_water(0.199, comes_from, limit: 0.2).is_calm
+}
+
+test "a height is never below the one that was solved, nor a millimeter above it" {
+  site = harbor_file.parse(cove).harbor
+  basin = Basin.new(site.chart, 0.5)
+  arriving = Sea { name: "swell", period: 9.0, comes_from: 160.0, height: each(0.001, 0.4, 7) }
+  amplification = basin.amplification(160.0)
+  heights = pattern_in(basin, arriving).heights
+  for cell in site.chart.area().cells() {
+    millimeters = amplification.at(cell) * F64(arriving.height.units)
+    expect 0.0 <= F64(heights.at(cell).units) - millimeters < 1.0
+  }
+}
