@@ -18,23 +18,43 @@ pub data Study {
 
 pub fn calm_count(berths: [Condition]) -> Int { berths.count(berth => berth.is_calm) }
 
-pub fn Study.new(harbor: Harbor, today: [Condition], candidates: [Breakwater]) -> Study {
-  // The recommended breakwater cuts no berth off, and gains at least one calm berth.
-  claim if succeeds and result.recommended is some(best) {
-    harbor.is_open_on(best.breakwater.built_on(harbor.chart))
-      and calm_count(best.berths) > calm_count(today)
-  }
+// With the breakwater built, a boat can get from every berth to open water.
+spec fn leaves_open(harbor: Harbor, breakwater: Breakwater) -> Bool {
+  opaque
 
-  // Every candidate that cuts no berth off is tried.
-  claim if succeeds {
-    every candidate in candidates {
-      if harbor.is_open_on(candidate.built_on(harbor.chart)) {
-        any trial in result.ranked { trial.breakwater == candidate }
+  harbor.is_open_on(breakwater.built_on(harbor.chart))
+}
+
+// It's one of the candidates, it cuts no berth off, and its berths were solved with it in place.
+spec fn Trial.is_sound(self, harbor: Harbor, candidates: [Breakwater]) -> Bool {
+  any candidate in candidates { identical(candidate, @breakwater) }
+    and leaves_open(harbor, @breakwater)
+    and survey.are_conditions_on(@berths, harbor, @breakwater.built_on(harbor.chart))
+}
+
+// Each candidate was tried if it cuts no berth off, and was ruled out if it does.
+pub spec fn Study.is_of(self, harbor: Harbor, candidates: [Breakwater]) -> Bool {
+  @ranked.size + @rejected.size == candidates.size
+    and every trial in @ranked { trial.is_sound(harbor, candidates) }
+    and every rejection in @rejected { not leaves_open(harbor, rejection.breakwater) }
+    and every candidate in candidates {
+      if leaves_open(harbor, candidate) {
+        any trial in @ranked { identical(trial.breakwater, candidate) }
       }
     }
+}
+
+pub fn Study.new(harbor: Harbor, today: [Condition], candidates: [Breakwater]) -> Study {
+  proved require survey.are_conditions_on(today, harbor, harbor.chart)
+
+  claim if succeeds { result.is_of(harbor, candidates) }
+
+  // The recommended breakwater cuts no berth off, and gains at least one calm berth.
+  claim if succeeds and result.recommended is some(best) {
+    best.is_sound(harbor, candidates) and calm_count(best.berths) > calm_count(today)
   }
 
-  // None of those gives more calm berths than following the advice does.
+  // None that was tried gives more calm berths than following the advice does.
   claim if succeeds {
     advised = if result.recommended is some(best) {
       calm_count(best.berths)
@@ -47,12 +67,21 @@ pub fn Study.new(harbor: Harbor, today: [Condition], candidates: [Breakwater]) -
 
   var allowed = List<Breakwater>(), rejected = List<Rejection>()
   for index, candidate in candidates {
-    invariant every each in allowed { harbor.is_open_on(each.built_on(harbor.chart)) }
-    invariant every each in candidates[..index] {
-      if harbor.is_open_on(each.built_on(harbor.chart)) { allowed.has(each) }
+    invariant allowed.size + rejected.size == index
+    invariant every each in allowed {
+      any listed in candidates { identical(listed, each) }
     }
 
-    cut_off = harbor.berths_cut_off(candidate.built_on(harbor.chart))
+    invariant every each in allowed { leaves_open(harbor, each) }
+    invariant every each in rejected { not leaves_open(harbor, each.breakwater) }
+
+    invariant every each in candidates[..index] {
+      if leaves_open(harbor, each) {
+        any kept in allowed { identical(kept, each) }
+      }
+    }
+
+    cut_off = berths_cut_off_by(harbor, candidate)
     if cut_off.is_empty() {
       allowed.push(candidate)
     } else {
@@ -72,11 +101,16 @@ pub fn Study.new(harbor: Harbor, today: [Condition], candidates: [Breakwater]) -
   Study { ranked, rejected, recommended }
 }
 
+fn berths_cut_off_by(harbor: Harbor, candidate: Breakwater) -> List<Text> {
+  claim result.is_empty() == leaves_open(harbor, candidate)
+
+  harbor.berths_cut_off(candidate.built_on(harbor.chart))
+}
+
 fn Trial.new(harbor: Harbor, candidate: Breakwater) -> Trial {
   claim if succeeds { identical(result.breakwater, candidate) }
   claim if succeeds {
-    result.berths
-      == survey.conditions(harbor, survey.patterns(harbor, candidate.built_on(harbor.chart)))
+    survey.are_conditions_on(result.berths, harbor, candidate.built_on(harbor.chart))
   }
 
   patterns = survey.patterns(harbor, candidate.built_on(harbor.chart))

@@ -135,3 +135,12 @@ pub fn conditions(harbor: Harbor, solved: [Pattern]) -> List<Condition> {
 
   harbor.berths.map(berth => condition(berth, solved, harbor.sizes.limit))
 }
+
+// This is how the harbor's berths fare in its seas, with the land as it is on this chart.
+pub spec fn are_conditions_on(berths: [Condition], harbor: Harbor, chart: Chart) -> Bool {
+  opaque
+
+  patterns(harbor, chart) returns solved
+    and has_every_sea(solved, harbor.seas)
+    and berths == conditions(harbor, solved)
+}
