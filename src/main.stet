@@ -29,6 +29,40 @@ const cannot_write: u8 = 3
 data UnknownCandidate { name: Text }
 
 fn findings(text: Str, options: Options) -> Text {
+  // The harbor and the candidates that are studied are those in the file.
+  claim before Study.new(site, _, candidates) {
+    last harbor_file.parse(read_text) returned file
+      and read_text == text
+      and identical(site, file.harbor)
+      and identical(candidates, file.candidates)
+  }
+
+  // Each part of the report is given what that study was given, and what it found.
+  claim before report.berths_today(site, today) {
+    last Study.new(studied, judged, _) returned _
+      and identical(studied, site)
+      and identical(judged, today)
+  }
+
+  claim before report.candidates(site, today, tried, _) {
+    last Study.new(studied, judged, _) returned found
+      and identical(studied, site)
+      and identical(judged, today)
+      and identical(found, tried)
+  }
+
+  claim before report.advice(site, today, recommended) {
+    last Study.new(studied, judged, _) returned found
+      and identical(studied, site)
+      and identical(judged, today)
+      and identical(found.recommended, recommended)
+  }
+
+  // A map's waves were solved for the land that it shows, with no sea left out.
+  claim before report.maps(_, site, chart, solved, _) {
+    survey.has_every_sea(solved, site.seas) and survey.are_solved_on(solved, site, chart)
+  }
+
   HarborFile { harbor: site, candidates } = harbor_file.parse(text)
   requested = options.show.map(name => candidate_named(name, candidates))
 

@@ -33,13 +33,13 @@ spec fn Pattern.is_solved_in(self, basin: Basin) -> Bool {
     }
 }
 
-spec fn are_solved_on(solved: [Pattern], harbor: Harbor, chart: Chart) -> Bool {
+pub spec fn are_solved_on(solved: [Pattern], harbor: Harbor, chart: Chart) -> Bool {
   every pattern in solved {
     harbor.seas.has(pattern.sea) and pattern.is_solved_on(chart, harbor.sizes)
   }
 }
 
-spec fn has_every_sea(solved: [Pattern], seas: [Sea]) -> Bool {
+pub spec fn has_every_sea(solved: [Pattern], seas: [Sea]) -> Bool {
   every listed in seas {
     any pattern in solved { pattern.sea == listed }
   }
