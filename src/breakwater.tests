@@ -24,3 +24,18 @@ test "building fills the water on the line, and nothing else" {
   expect built.area().cells().map(cell => built.shore_at(cell))
     == [rock, Shore { mark, reflection: 0.4 }, none, none]
 }
+
+// Draws the breakwater on open water, with a slash between the rows.
+fn drawn(a: (u8, u8), b: (u8, u8)) -> Text {
+  built = between(a, b).built_on(sketch([".....", ".....", "....."]).chart)
+  marks = built.area().cells().map(cell => if built.is_water(cell) { "." } else { "#" })
+  marks.chunks(5).map(row => row.join("")).join("/")
+}
+
+test "a slanting breakwater takes the nearest cells, and a tie goes east or south" {
+  expect drawn((0, 0), (3, 1)) == "##.../..##./....."
+  expect drawn((0, 1), (3, 0)) == "..##./##.../....."
+  expect drawn((0, 0), (4, 2)) == "#..../.##../...##"
+  expect drawn((0, 0), (1, 2)) == "#..../.#.../.#..."
+  expect drawn((2, 1), (2, 1)) == "...../..#../....."
+}
