@@ -21,6 +21,10 @@ const directions = [
 ]
 
 pub fn arms(searches: [Search], chart: Chart, cell_size: Length) -> List<Breakwater> {
+  claim every arm in result {
+    any search in searches { identical(arm.reflection, search.reflection) }
+  }
+
   var found = List<Breakwater>(), seen = Set<(Cell, Cell, u64)>()
   for search in searches {
     length = F64(search.length.units) / F64(cell_size.units)

@@ -1,4 +1,5 @@
 // Helpers that the tests of several modules share.
+import random
 import ./chart { Shore }
 import ./drawing { Drawing }
 import ./source
@@ -8,6 +9,14 @@ import ./units { Meters }
 pub const rock = Shore { mark: '#', reflection: 0.9 }
 
 pub fn sketch(rows: [Str]) -> Drawing { drawing.parse(source.lines(rows.join("\n")), [rock]) }
+
+// Returns a map of up to 7 by 7 cells, each with one of the marks.
+pub fn random_rows(edit rng: random.Rng, marks: Str) -> List<Text> {
+  columns = 1 + rng.below(7)
+  List.filled_by(1 + rng.below(7), _ => {
+    List.filled_by(columns, _ => "{Char(marks[rng.below(marks.size)])}").join("")
+  })
+}
 
 // A small basin that opens to the south. A and B lie behind its wall, and C faces the entrance.
 pub const cove = """
