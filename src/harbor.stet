@@ -25,6 +25,20 @@ pub type Harbor {
 pub data Unreachable { berths: List<Text>, passage: Length }
 
 pub fn Harbor.new(sizes: Sizes, seas: [Sea], chart: Chart, berths: [Berth]) -> Harbor {
+  claim if succeeds {
+    result.sizes == sizes
+      and identical(result.seas[..], seas)
+      and identical(result.chart, chart)
+      and result.berths == berths
+  }
+
+  claim if succeeds { result.is_open_on(chart) }
+
+  // Waves are refused only if they're too short, and the size that's asked for is too_short's.
+  claim (fails sea.TooShort)
+    == any each in seas { each.wavelength(sizes.depth).units < sizes.cell.units * 10 }
+  claim if fails sea.TooShort(refusal) { sea.too_short(seas, sizes.depth, sizes.cell) == refusal }
+
   if sea.too_short(seas, sizes.depth, sizes.cell) is some(refusal) { fail refusal }
 
   harbor = Harbor { sizes, seas, chart, berths }
