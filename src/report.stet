@@ -87,16 +87,43 @@ const headings: List<(Effect, Text, Text)> = [
   (:spoiled, "harms", "no longer calm"),
 ]
 
-fn trial_entry(harbor: Harbor, today: [Condition], trial: Trial) -> Text {
+// Each of these berths that loses its calm has a row that names it as harmed.
+spec fn lists_losses(
+  rows: [List<Text>],
+  harbor: Harbor,
+  today: [Condition],
+  built: [Condition],
+) -> Bool {
+  every index, after in built {
+    if index < today.size and today[index].is_calm and not after.is_calm {
+      index < harbor.berths.size and any row in rows {
+        row.size == 4 and row[0] == "  harms" and row[1] == harbor.berths[index].name
+      }
+    }
+  }
+}
+
+fn effect_rows(harbor: Harbor, today: [Condition], trial: Trial) -> List<List<Text>> {
+  claim lists_losses(result, harbor, today, trial.berths)
+
   var rows = List<List<Text>>()
-  for (effect, verb, note) in headings {
+  for done, (effect, verb, note) in headings {
+    invariant if done == headings.size { lists_losses(rows, harbor, today, trial.berths) }
+
     for index, after in trial.berths {
+      invariant if effect is :spoiled { lists_losses(rows, harbor, today, trial.berths[..index]) }
+
       before = today[index]
       if Effect.between(before, after, harbor.sizes.limit) != effect { continue }
       rows.push(["  {verb}", harbor.berths[index].name, "{before.height} → {after.height} m", note])
     }
   }
 
+  rows
+}
+
+fn trial_entry(harbor: Harbor, today: [Condition], trial: Trial) -> Text {
+  rows = effect_rows(harbor, today, trial)
   "{title(trial.breakwater)}: {calm_count(trial.berths)} of {today.size} calm\n"
     + if rows.is_empty() { "  no berth changes much\n" } else { unicode.format_table(rows, []) }
 }
