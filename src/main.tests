@@ -1,5 +1,7 @@
 // These tests run the real main on a simulated machine.
+import random
 import server/scenarios { CommandResult, run_command }
+import ./model
 import ./sketches { cove }
 
 fn with_harbor(text: Str, scene: fn()) {
@@ -86,5 +88,45 @@ test "the example gives the advice that the README shows" with scenarios {
       Still rough: E J K L
 
       """)
+  })
+}
+
+// Compares the output for a random harbor with the plain model's, and returns it.
+fn checked_output(seed: u32) -> Text {
+  var rng = random.new(seed)
+  site = model.random_site(edit rng)
+  scenarios.write_file("harbor", site.file())
+  run = run_command("harbor")
+  if site.refusal() is some(message) {
+    expect run == refusal(message)
+  } else {
+    expect run.exit_code == 0 and model.gist(run.stdout) == site.report()
+  }
+
+  run.stdout + run.stderr
+}
+
+test "the report on any small harbor is the plain model's" (seed: u32) with scenarios {
+  set_time_limit(120s)
+  with_harbor("", () => { _ = checked_output(seed) })
+}
+
+test "the model's harbors lead to every kind of finding" with scenarios {
+  set_time_limit(120s)
+  with_harbor("", () => {
+    printed = List.filled_by(200, seed => checked_output(u32(seed))).join("")
+    for finding in [
+      "even today",
+      "ruled out, cuts",
+      "now calm",
+      "no longer calm",
+      "changes much",
+      "No breakwater is needed",
+      "No breakwater is recommended",
+      "Still rough",
+      "No longer calm",
+    ] {
+      expect printed.contains(finding)
+    }
   })
 }

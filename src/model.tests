@@ -1,0 +1,272 @@
+// A slow, plain reading of README.md and NOTES.md, to compare whole reports with. It borrows the
+// wavenumber and the solver, and works out the rest from the map's own characters.
+import random
+import ./chart { Chart, Reflection, Shore }
+import ./grid { Area, Cell, Grid }
+import ./helmholtz { Basin }
+import ./sea { Sea }
+import ./sketches { random_rows }
+import ./units { Length, Meters }
+
+data Wall { name: Text, start: Cell, end: Cell, reflection: Reflection }
+
+// Its cells are 2 m and its depth is 3 m. Each berth has a letter of its own.
+pub type Site {
+  limit: Length,
+  passage: Length,
+  seas: List<Sea>,
+  walls: List<Wall>,
+  marks: Grid<Char>,
+}
+
+fn random_cell(edit rng: random.Rng, area: Area) -> Cell {
+  Cell { column: rng.below(area.right), row: rng.below(area.bottom) }
+}
+
+pub fn random_site(edit rng: random.Rng) -> Site {
+  rows = random_rows(edit rng, "#:........")
+  area = Area.of_size(rows[0].size, rows.size)
+  var marks = Grid.new(area, cell => Char(rows[cell.row][cell.column]))
+  for letter in "CAEBD".chars {
+    cell = random_cell(edit rng, area)
+    marks.set(cell, letter)
+    beside = cell.moved(grid.sides[rng.below(4)])
+    if area.has(beside) and rng.below(2) == 0 { marks.set(beside, letter) }
+  }
+
+  seas = List.filled_by(1 + rng.below(3), index => Sea {
+    name: "sea{index}",
+    period: F64(5 + rng.below(2)),
+    comes_from: F64(rng.below(361)),
+    height: Length.units(150 + rng.below(100)),
+  })
+
+  walls = List.filled_by(1 + rng.below(4), index => Wall {
+    name: "wall{index}",
+    start: random_cell(edit rng, area),
+    end: random_cell(edit rng, area),
+    reflection: F64(rng.below(5)) / 4.0,
+  })
+
+  Site {
+    limit: Length.units(120 + rng.below(150)),
+    passage: Length.units(500 * (1 + rng.below(4 * min(3, area.right)))),
+    seas,
+    walls: walls.filter(wall => wall.cells().any(cell => is_water(marks, cell))),
+    marks,
+  }
+}
+
+pub fn Site.file(self) -> Text {
+  var lines: List<Text> = ["cell 2", "depth 3", "limit {@limit}", "passage {@passage}"]
+  lines.append(["shore # reflects 0.9", "shore : reflects 0.2"])
+  for each in @seas {
+    lines.push("sea {each.name} period {each.period} from {each.comes_from} height {each.height}")
+  }
+
+  for wall in @walls { lines.push("breakwater {wall.title()}") }
+  (lines + ["map"] + drawn_rows(@marks)).join("\n")
+}
+
+fn drawn_rows(marks: Grid<Char>) -> List<Text> {
+  marks.area.cells()
+    .map(cell => "{marks.at(cell)}")
+    .chunks(marks.area.right)
+    .map(row => row.join(""))
+}
+
+fn Wall.title(self) -> Text {
+  "{@name} from {@start.column},{@start.row} to {@end.column},{@end.row} reflects {@reflection}"
+}
+
+fn Wall.cells(self) -> List<Cell> {
+  (east, south) = (@end.column - @start.column, @end.row - @start.row)
+  steps = max(max(east.abs(), south.abs()), 1)
+  List.filled_by(steps + 1, step => Cell {
+    column: (F64(@start.column) + F64(east * step) / F64(steps)).round().to_int_clamped(0, 99),
+    row: (F64(@start.row) + F64(south * step) / F64(steps)).round().to_int_clamped(0, 99),
+  })
+}
+
+fn is_water(marks: Grid<Char>, cell: Cell) -> Bool {
+  not marks.area.has(cell) or marks.at(cell) is not '#' | ':' | '●'
+}
+
+fn Site.marks_with(self, wall: Wall?) -> Grid<Char> {
+  covered = if wall is some(built) { built.cells() } else { List<Cell>() }
+  Grid.new(@marks.area, cell => if covered.has(cell) and is_water(@marks, cell) {
+    '●'
+  } else {
+    @marks.at(cell)
+  })
+}
+
+fn Site.cells_of(self, berth: Char) -> List<Cell> {
+  @marks.area.cells().filter(cell => @marks.at(cell) == berth)
+}
+
+fn Site.berths(self) -> List<Char> {
+  "ABCDE".char_list().filter(berth => not @cells_of(berth).is_empty())
+}
+
+// Spreads a boat's positions from one far out at sea, until no more are found.
+fn Site.cut_off(self, wall: Wall?) -> List<Char> {
+  marks = @marks_with(wall)
+  width = (@passage.units + 1999) / 2000
+  afloat = marks.area.grown(4)
+    .cells()
+    .filter(corner => Area.square(corner, width).all(cell => is_water(marks, cell)))
+  var reached = Set.of([afloat[0]]), known = 0
+  while reached.size > known {
+    known = reached.size
+    for corner in afloat {
+      if corner.neighbors().any(next => reached.has(next)) { reached.add(corner) }
+    }
+  }
+
+  @berths().filter(berth => {
+    cells = @cells_of(berth)
+    cells.any(cell => marks.at(cell) == '●')
+      or not reached.any(corner => cells.any(cell => Area.square(corner, width).has(cell)))
+  })
+}
+
+// Returns the highest wave at each cell, and solves each sea by itself.
+fn Site.heights(self, wall: Wall?) -> Grid<Meters> {
+  marks = @marks_with(wall)
+  shores = Grid<Shore?>.new(marks.area, cell => match marks.at(cell) {
+    '#' => Shore { mark: '#', reflection: 0.9 }
+    ':' => Shore { mark: ':', reflection: 0.2 }
+    '●' => Shore { mark: '●', reflection: wall?.reflection else panic("only a wall has that mark") }
+    else => none
+  })
+
+  var highest = Grid<Meters>.new(marks.area, _ => 0)
+  for each in @seas {
+    shares = Basin.new(Chart { shores }, 2.0 * sea.wavenumber(each.period, 3))
+      .amplification(each.comes_from)
+    for cell in marks.area.cells() {
+      height = Meters.from_float(shares.at(cell) * (F64(each.height.units) / 1000.0), :up)
+        else panic("it's small")
+      highest.set(cell, max(highest.at(cell), height))
+    }
+  }
+
+  highest
+}
+
+fn Site.waves_at_berths(self, wall: Wall?) -> List<Meters> {
+  heights = @heights(wall)
+  @berths()
+    .map(berth => @cells_of(berth).map(cell => heights.at(cell)).max() else panic("it has a cell"))
+}
+
+fn Site.calm_count(self, waves: [Meters]) -> Int { waves.count(wave => wave <= @limit) }
+
+pub fn Site.refusal(self) -> Text? {
+  if @cut_off(none).is_empty() { return none }
+  "even today, no passage {units.show(@passage)} wide leads from open water to these berths: " + names(@cut_off(none))
+}
+
+fn names(berths: [Char]) -> Text { berths.map(berth => "{berth}").join(" ") }
+
+fn Site.map_rows(self, wall: Wall?) -> List<Text> {
+  (marks, heights) = (@marks_with(wall), @heights(wall))
+  shaded = Grid.new(marks.area, cell => {
+    if marks.at(cell) != '.' { return marks.at(cell) }
+    "·░▒▓█".char_list()[[1, 2, 3, 5].count(times => heights.at(cell) > @limit * times)]
+  })
+
+  rows = drawn_rows(shaded)
+  List.filled_by(rows.size, index => "{index} {rows[index]}")
+}
+
+fn Site.effects(self, today: [Meters], built: [Meters]) -> List<Text> {
+  var calmed = List<Text>(), eased = List<Text>(), worsened = List<Text>(), spoiled = List<Text>()
+  for index, berth in @berths() {
+    (before, after) = (today[index], built[index])
+    change = "{berth} {before} → {after} m"
+    if after <= @limit < before {
+      calmed.push("helps {change} now calm")
+    } else if before <= @limit < after {
+      spoiled.push("harms {change} no longer calm")
+    } else if (before - after) * 10 >= @limit {
+      eased.push("helps {change}")
+    } else if (after - before) * 10 >= @limit {
+      worsened.push("harms {change}")
+    }
+  }
+
+  lines = calmed + eased + worsened + spoiled
+  if lines.is_empty() { ["no berth changes much"] } else { lines }
+}
+
+// Names the berths that end up rough, out of those that were calm today or those that weren't.
+fn Site.left_rough(self, today: [Meters], built: [Meters], was_calm: Bool) -> List<Char> {
+  var rough = List<Char>()
+  for index, berth in @berths() {
+    if built[index] > @limit and (today[index] <= @limit) == was_calm { rough.push(berth) }
+  }
+
+  rough
+}
+
+// The lines that the keeper should read, in the form that `gist` gives.
+pub fn Site.report(self) -> List<Text> {
+  today = @waves_at_berths(none)
+  (calm, total) = (@calm_count(today), today.size)
+  var lines = @map_rows(none)
+  lines.push("Calm berths today: {calm} of {total}, at a limit of {units.show(@limit)}")
+  for index, berth in @berths() {
+    lines.push("{berth} {today[index]} m {if today[index] <= @limit { "calm" } else { "rough" }}")
+  }
+
+  closed = @walls.filter(wall => not @cut_off(wall).is_empty())
+  ranked = @walls
+    .filter(wall => not closed.has(wall))
+    .map(wall => (wall, @waves_at_berths(wall)))
+    .sorted_by(((_, waves)) => (
+      -@calm_count(waves),
+      @left_rough(today, waves, was_calm: true).size,
+      waves.max() else panic("there's a berth"),
+    ))
+  lines.push(if @walls.is_empty() {
+    "There are no candidates to try. Add a `breakwater` or a `search` line."
+  } else {
+    "Candidates, best first: {ranked.size} solved, {closed.size} ruled out"
+  })
+
+  for (wall, waves) in ranked {
+    lines.push("{wall.title()}: {@calm_count(waves)} of {total} calm")
+    lines.append(@effects(today, waves))
+  }
+
+  for wall in closed {
+    lines.push("{wall.title()}: ruled out, cuts off {names(@cut_off(wall))}")
+  }
+
+  if ranked.first() is some((best, waves)) and @calm_count(waves) > calm {
+    lines.append(@map_rows(best))
+    lines.push("Recommended: {best.title()}")
+    lines.push("Calm berths: {@calm_count(waves)} of {total}, up from {calm}")
+    for (label, was_calm) in [("No longer calm", true), ("Still rough", false)] {
+      rough = @left_rough(today, waves, was_calm)
+      if not rough.is_empty() { lines.push("{label}: {names(rough)}") }
+    }
+  } else if calm == total {
+    lines.push("No breakwater is needed: every berth is calm today.")
+  } else {
+    lines.push("No breakwater is recommended: no candidate gives more calm berths and leaves all open.")
+  }
+
+  lines
+}
+
+// Leaves out of a printed report its spacing, its headings and legends, and all about single seas.
+pub fn gist(printed: Str) -> List<Text> {
+  printed
+    .lines()
+    .filter(line => not ["sea", "Highest wave", "berth "].any(start => line.starts_with(start)))
+    .map(line => line.words().filter(word => not word.starts_with("sea")).join(" "))
+    .filter(line => line != "" and line != "0" and not line.starts_with("· to "))
+}
