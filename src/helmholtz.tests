@@ -1,5 +1,6 @@
 // Compares the solver with answers that are known from theory.
 import math { pi, tau }
+import random
 import ./chart { Shore }
 
 fn chart_of(columns: Int, rows: Int, reflection_at: fn(Cell) -> Reflection?) -> Chart {
@@ -123,4 +124,84 @@ test "the pattern around a finely drawn round island matches the exact series" {
 test "a coarsely drawn island's error shrinks with the cell size" {
   expect island_error(3.9, 1.0, 0.0, scale: 1) < 0.15
   expect island_error(3.9, 1.0, 0.0, scale: 3) < 0.06
+}
+
+// Returns a chart of 6 by 9 cells, a third of them land, where each shore has its own reflection.
+fn random_chart(edit rng: random.Rng) -> Chart {
+  shares = List.filled_by(6 * 9, _ => 3.0 * rng.float())
+  chart_of(6, 9, cell => Reflection.of(shares[6 * cell.row + cell.column]))
+}
+
+test "turning or mirroring a harbor and its sea does the same to the heights" (seed: u32) {
+  var rng = random.new(seed)
+  chart = random_chart(edit rng)
+  (k, comes_from) = (tau / F64(10 + rng.below(50)), rng.below(360))
+  heights = Basin.new(chart, k).amplification(F64(comes_from))
+
+  turned = chart_of(
+    9,
+    6,
+    cell => chart.shore_at(Cell { column: cell.row, row: 8 - cell.column })?.reflection,
+  )
+  mirrored =
+    chart_of(6, 9, cell => chart.shore_at(Cell { ..cell, column: 5 - cell.column })?.reflection)
+  turned_heights = Basin.new(turned, k).amplification(F64((comes_from + 90) % 360))
+  mirrored_heights = Basin.new(mirrored, k).amplification(F64(360 - comes_from))
+  for cell in chart.area().cells() {
+    expect turned_heights.at(Cell { column: 8 - cell.row, row: cell.column })
+      .is_near(heights.at(cell), 1e-6)
+    expect mirrored_heights.at(Cell { ..cell, column: 5 - cell.column })
+      .is_near(heights.at(cell), 1e-6)
+  }
+}
+
+test "drawing more of the open sea doesn't change the heights" (seed: u32) {
+  var rng = random.new(seed)
+  chart = random_chart(edit rng)
+  (k, comes_from) = (tau / [10.0, 17.0, 60.0, 1000.0][rng.below(4)], F64(rng.below(360)))
+  wider =
+    chart_of(20, 20, cell => chart.shore_at(cell.moved(Step { east: -9, south: -4 }))?.reflection)
+  heights = Basin.new(chart, k).amplification(comes_from)
+  wider_heights = Basin.new(wider, k).amplification(comes_from)
+  for cell in chart.area().cells() {
+    expect wider_heights.at(cell.moved(Step { east: 9, south: 4 })).is_near(heights.at(cell), 0.01)
+  }
+}
+
+// Splits the wave in a channel into the parts that run toward its end and away from it, from two
+// neighboring cells. Returns the second's height as a share of the first's.
+fn measured_reflection(near: Complex, far: Complex, k: F64) -> F64 {
+  (far - near * complex.phase(-k)).abs() / (far - near * complex.phase(k)).abs()
+}
+
+test "shores on one chart each reflect as strongly as they were told to" {
+  ends: List<Reflection> = [0.0, 0.2, 0.55, 0.9, 1.0]
+  chart = chart_of(11, 12, cell => {
+    if cell.column % 2 == 0 { 1.0 } else if cell.row == 11 { ends[cell.column / 2] } else { none }
+  })
+
+  k = tau / each(10.0, 25.0, 400.0)
+  basin = Basin.new(chart, k)
+  surface = basin.solver.solve(basin.forcing(0.0))
+  for index, given in ends {
+    [near, far] = [6, 5].map(
+      row => surface[basin.offshore_unknown(Cell { column: 2 * index + 1, row })]
+    ) else panic("two rows")
+    expect measured_reflection(near, far, k).is_near(given, 0.01)
+  }
+}
+
+test "at ten cells to a wavelength, the grid's waves are within half a percent of that length" {
+  k = tau / 10.0
+  basin = Basin.new(chart_of(2, 2, _ => none), k)
+  for comes_from in [0.0, 20.0, 45.0, 90.0, 250.0] {
+    surface = basin.solver.solve(basin.forcing(comes_from))
+    [here, east, south, _] = Area.of_size(2, 2)
+        .cells()
+        .map(cell => surface[basin.offshore_unknown(cell)])
+      else panic("four cells")
+    (per_column, per_row) = (east / here, south / here)
+    measured = per_column.im.atan2(per_column.re).hypot(per_row.im.atan2(per_row.re))
+    expect (measured / k).is_near(1.0, 0.005)
+  }
 }
