@@ -1,4 +1,5 @@
-import ./sketches { rock, sketch }
+import random
+import ./sketches { random_rows, rock, sketch }
 import ./source { Mistake }
 
 test "berths are water, and so is everything beyond the map" {
@@ -11,6 +12,29 @@ test "berths are water, and so is everything beyond the map" {
 test "marks that share a side make one berth, and separate ones are numbered" {
   berths = sketch(["BBA..B", ".B..B."]).berths
   expect berths.map(berth => "{berth.name}:{berth.cells.size}").join(" ") == "A:1 B-1:3 B-2:1 B-3:1"
+}
+
+test "every letter and digit is a berth, and those with one mark are numbered in reading order" {
+  expect sketch(["zaZA90", "a....."]).berths.map(berth => "{berth.name}@{berth.cells[0].column}")
+    == ["0@5", "9@4", "A@3", "Z@2", "a-1@1", "a-2@0", "z@0"]
+}
+
+test "each marked cell is in one berth, with the cells beside it that have its mark" (seed: u32) {
+  var rng = random.new(seed)
+  rows = random_rows(edit rng, "AAAB.#")
+  Drawing { chart, berths } = sketch(rows)
+  marks = Grid.new(chart.area(), cell => Char(rows[cell.row][cell.column]))
+  expect berths.flat_map(berth => berth.cells).sorted_by(cell => (cell.row, cell.column))
+    == marks.area.cells().filter(cell => marks.at(cell) is 'A' | 'B')
+  expect Set.of(berths.map(berth => berth.name)).size == berths.size
+  for berth in berths {
+    for cell in berth.cells {
+      expect marks.at(cell) == berth.mark
+      alike = cell.neighbors().filter(next => marks.area.has(next) and marks.at(next) == berth.mark)
+      expect alike.all(next => berth.cells.has(next))
+      expect alike.is_empty() == (berth.cells.size == 1)
+    }
+  }
 }
 
 fn refusal(rows: [Str]) -> Text {

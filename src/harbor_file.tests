@@ -28,10 +28,15 @@ test "each mistake is refused, with its line" {
     ("depth 4", "cell 2", "line 2: cell is given twice"),
     ("passage 4", "passage 29", "line 9: the whole map is smaller"),
     ("0.9", "90", "line 5: expected a reflection"),
+    ("0.9", "1.001", "line 5: expected a reflection"),
+    ("0.9", "-0.001", "line 5: expected a reflection"),
     ("shore :", "shore #", "line 6: shore # is given twice"),
     ("shore :", "shore s", "line 6: expected a punctuation mark"),
     ("4.5", "nan", "line 7: expected a period"),
+    ("4.5", "0.099", "line 7: expected a period"),
+    ("4.5", "3600.001", "line 7: expected a period"),
     ("160", "-20", "line 7: expected a direction"),
+    ("160", "360.001", "line 7: expected a direction"),
     ("ferry", "wind", "line 8: sea wind is given twice"),
     ("sea ", "// ", "there's no sea line"),
     ("map", "", "there's no map"),
@@ -59,6 +64,18 @@ test "a search adds candidates, whose names can't clash with the keeper's" {
   expect refusal("breakwater arm-1 from 6,5 to 8,5 reflects 0\n" + cove)
     .starts_with("line 1: names")
   expect refusal(line.replace("6", "1.9") + cove) == "line 1: the length is less than one cell"
+}
+
+test "a search's numbers reach its arms, which come after the named candidates" {
+  length: Length = each(2, 6)
+  reflection: Reflection = each(0.0, 0.15, 1.0)
+  file = parse(
+    "search length {length} every 10 reflects {reflection}\nbreakwater mole from 5,5 to 8,6 reflects 0.4\n"
+      + cove
+  )
+  expect file.candidates[0].name == "mole" and file.candidates.size > 1
+  expect file.candidates[1..]
+    == search.arms([Search { length, spacing: 10, reflection }], file.harbor.chart, 2)
 }
 
 test "a map needs rows and berths" {

@@ -165,7 +165,8 @@ fn Site.calm_count(self, waves: [Meters]) -> Int { waves.count(wave => wave <= @
 
 pub fn Site.refusal(self) -> Text? {
   if @cut_off(none).is_empty() { return none }
-  "even today, no passage {units.show(@passage)} wide leads from open water to these berths: " + names(@cut_off(none))
+  "even today, no passage {units.show(@passage)} wide leads from open water to these berths: "
+    + names(@cut_off(none))
 }
 
 fn names(berths: [Char]) -> Text { berths.map(berth => "{berth}").join(" ") }
@@ -225,16 +226,20 @@ pub fn Site.report(self) -> List<Text> {
   ranked = @walls
     .filter(wall => not closed.has(wall))
     .map(wall => (wall, @waves_at_berths(wall)))
-    .sorted_by(((_, waves)) => (
-      -@calm_count(waves),
-      @left_rough(today, waves, was_calm: true).size,
-      waves.max() else panic("there's a berth"),
-    ))
-  lines.push(if @walls.is_empty() {
-    "There are no candidates to try. Add a `breakwater` or a `search` line."
-  } else {
-    "Candidates, best first: {ranked.size} solved, {closed.size} ruled out"
-  })
+    .sorted_by(
+      ((_, waves)) => (
+        -@calm_count(waves),
+        @left_rough(today, waves, was_calm: true).size,
+        waves.max() else panic("there's a berth"),
+      )
+    )
+  lines.push(
+    if @walls.is_empty() {
+      "There are no candidates to try. Add a `breakwater` or a `search` line."
+    } else {
+      "Candidates, best first: {ranked.size} solved, {closed.size} ruled out"
+    }
+  )
 
   for (wall, waves) in ranked {
     lines.push("{wall.title()}: {@calm_count(waves)} of {total} calm")
@@ -256,7 +261,9 @@ pub fn Site.report(self) -> List<Text> {
   } else if calm == total {
     lines.push("No breakwater is needed: every berth is calm today.")
   } else {
-    lines.push("No breakwater is recommended: no candidate gives more calm berths and leaves all open.")
+    lines.push(
+      "No breakwater is recommended: no candidate gives more calm berths and leaves all open."
+    )
   }
 
   lines
@@ -264,8 +271,7 @@ pub fn Site.report(self) -> List<Text> {
 
 // Leaves out of a printed report its spacing, its headings and legends, and all about single seas.
 pub fn gist(printed: Str) -> List<Text> {
-  printed
-    .lines()
+  printed.lines()
     .filter(line => not ["sea", "Highest wave", "berth "].any(start => line.starts_with(start)))
     .map(line => line.words().filter(word => not word.starts_with("sea")).join(" "))
     .filter(line => line != "" and line != "0" and not line.starts_with("· to "))
