@@ -2,6 +2,7 @@
 import math { pi, tau }
 import random
 import ./chart { Shore }
+import ./sketches { sketch }
 
 fn chart_of(columns: Int, rows: Int, reflection_at: fn(Cell) -> Reflection?) -> Chart {
   shores = Grid.new(Area.of_size(columns, rows), cell => {
@@ -204,4 +205,21 @@ test "at ten cells to a wavelength, the grid's waves are within half a percent o
     measured = per_column.im.atan2(per_column.re).hypot(per_row.im.atan2(per_row.re))
     expect (measured / k).is_near(1.0, 0.005)
   }
+}
+
+// Returns the length of the shore on the south side of the map's middle cell.
+fn southern_shore(rows: [Str]) -> F64 {
+  chart = sketch(rows).chart
+  middle = Cell { column: rows[0].size / 2, row: rows.size / 2 }
+  shore_length(chart, middle, Step { south: 1 })
+}
+
+test "a stair counts as its diagonal, and a straight shore or a square corner in full" {
+  diagonal = F64(0.5).sqrt()
+  expect southern_shore(["..#", "..#", ".##"]) == diagonal
+  expect southern_shore(["...", "..#", "###"]) == diagonal
+  expect southern_shore(["...", "#..", "###"]) == diagonal
+  expect southern_shore(["...", "...", "###"]) == 1.0
+  expect southern_shore(["..#", "..#", "###"]) == 1.0
+  expect southern_shore(["#.#", "#.#", "###"]) == 1.0
 }

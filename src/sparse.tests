@@ -48,3 +48,9 @@ test "equations with no answer are refused" {
   expect pair(1.0, 1.0).solve([complex.one, complex.zero]) fails Unsolved {}
   expect pair(F64.nan(), 1.0).solve([complex.one, complex.zero]) fails Unsolved {}
 }
+
+test "the check on an answer is as strict for small numbers as for large ones" {
+  size = Complex { re: each(1e-12, 1.0, 1e12) }
+  expect pair(1.0, 1.0).solve([size, size * 1.000001]) fails Unsolved {}
+  expect (pair(0.3, 0.7).solve([size * 1.3, size * 1.7])[0] / size - complex.one).abs() < 1e-8
+}
