@@ -24,6 +24,22 @@ test "short waves are refused, and the cell size that's asked for is accepted" w
   })
 }
 
+test "the smallest cell is asked for if it will do, and none is if it won't" with scenarios {
+  with_harbor("", () => {
+    ripples = cove.replace("period 4.5", "period 0.1").replace("passage 4", "passage 0.002")
+    scenarios.write_file("harbor", ripples.replace("depth 4", "depth 0.001"))
+    expect run_command("harbor") == refusal(
+      "the waves of sea wind are 0.009 m long, which is less than 10 cells. "
+        + "They need cells smaller than 0.001 m, which a map can't have"
+    )
+
+    scenarios.write_file("harbor", ripples)
+    expect run_command("harbor").stderr.ends_with("cells of at most 0.001 m\n")
+    scenarios.write_file("harbor", ripples.replace("cell 2", "cell 0.001"))
+    expect run_command("harbor").exit_code == 0
+  })
+}
+
 test "a mistake is refused, with its line" with scenarios {
   with_harbor(cove.replace("0.9", "9"), () => {
     expect run_command("harbor")
@@ -35,6 +51,13 @@ test "berths that are already cut off are refused" with scenarios {
   with_harbor(cove.replace("passage 4", "passage 10"), () => {
     expect run_command("harbor")
       == refusal("even today, no passage 10 m wide leads from open water to these berths: A B")
+  })
+}
+
+test "a wrong option exits with 2" with scenarios {
+  with_harbor(cove, () => {
+    run = run_command("harbor --every-sea")
+    expect run.exit_code == 2 and run.stdout == "" and run.stderr.contains("--every-sea")
   })
 }
 
@@ -62,6 +85,17 @@ test "the recommended candidate is mapped, unless another is asked for" with sce
     expect dammed.count("with dam (●), which is ruled out\n") == 2
     expect dammed.contains("Recommended: mole ")
     expect run_command("harbor --show pier") == refusal("no candidate is named pier")
+  })
+}
+
+test "a map says that its candidate is ruled out only if that one is" with scenarios {
+  mole = "breakwater mole from 6,5 to 10,5 reflects 0.3\n"
+  dams =
+    "breakwater dam from 6,5 to 12,5 reflects 0.3\nbreakwater slit from 6,5 to 11,5 reflects 0.3\n"
+  with_harbor(mole + cove, () => {
+    expect run_command("harbor").stdout.contains("with mole (●)\n")
+    scenarios.write_file("harbor", dams + mole + cove)
+    expect run_command("harbor --show slit").stdout.contains("with slit (●), which is ruled out\n")
   })
 }
 
