@@ -107,9 +107,7 @@ fn effect_rows(harbor: Harbor, today: [Condition], trial: Trial) -> List<List<Te
   claim lists_losses(result, harbor, today, trial.berths)
 
   var rows = List<List<Text>>()
-  for done, (effect, verb, note) in headings {
-    invariant if done == headings.size { lists_losses(rows, harbor, today, trial.berths) }
-
+  for (effect, verb, note) in headings {
     for index, after in trial.berths {
       invariant if effect is :spoiled { lists_losses(rows, harbor, today, trial.berths[..index]) }
 

@@ -53,6 +53,7 @@ pub fn patterns(harbor: Harbor, chart: Chart) -> List<Pattern> {
 
   var found = List<Pattern>()
   for index, first in harbor.seas {
+    // A sea is solved by its turn at the latest, and sooner if an earlier one has its period.
     invariant has_every_sea(found, harbor.seas[..index])
     invariant are_solved_on(found, harbor, chart)
 
@@ -61,6 +62,7 @@ pub fn patterns(harbor: Harbor, chart: Chart) -> List<Pattern> {
     basin = Basin.new(chart, radians_per_meter * units.to_float(harbor.sizes.cell))
     found.push(pattern_in(basin, first))
     for later in harbor.seas[index + 1..] {
+      // This loop only adds patterns.
       invariant has_every_sea(found, harbor.seas[..index + 1])
       invariant are_solved_on(found, harbor, chart)
 
