@@ -28,8 +28,10 @@
 - A harbor is refused if a berth is cut off already, or the passage is wider than the whole map.
 - Marks make one berth if they share a side. Berths with the same mark are numbered in reading order.
 - Candidates are tried one at a time, never together. Each is one cell thick, and lets no wave through.
+- A slanting breakwater takes the cell nearest to its line at each step, and a tie goes east or south.
 - A named breakwater has to lie on the map and cover some water. Land that it crosses stays as it is.
 - An arm stops early at land or at the map's edge. Names that start with `arm-` are kept for arms.
+- An arm that several searches propose with the same reflection is tried once.
 - Of candidates with as many calm berths, the one that spoils the fewest wins, then the one whose
   roughest berth is calmest, and then the first, with named ones ahead of arms.
 - A berth is listed as helped or harmed if it crosses the limit, or its highest wave changes by a

@@ -71,19 +71,37 @@ Each candidate costs that again, and they're solved on all cores at once.
 
 ## What's proved, and what's tested
 
-Proved, taking the computed wave heights and wavelengths as given:
-- A berth is judged calm exactly if each of its cells meets the limit, with no listed sea left out.
-- With the recommended breakwater built, every berth is still all water, and a square as wide as the
-  passage (in whole cells) can float from it to open sea. Every such candidate is tried.
-- The recommended breakwater gives more calm berths than today, and as many as any that was tried.
-  If none is recommended, none of them gives more than today.
-- A berth that goes from calm to rough is classed as harmed.
-- No harbor is accepted with fewer than 10 cells to a wavelength. The cell size that's asked for is
-  the largest, to the millimeter, that suits every sea.
+The proofs start from the harbor as it was read, and end at what's handed to the code that words
+and draws the report. They take the wavelengths and the solver's answers as given, and don't show
+that a run finishes.
+
+Proved:
+- Every listed sea is solved for its own period and direction, on the chart that's being judged or
+  drawn. Its heights are the solver's, times that sea's height, rounded up to the millimeter.
+- A berth is judged calm exactly if each of its cells meets the limit in every listed sea. Its
+  highest wave is the highest of those, and the sea that's named brings it.
+- A breakwater turns the water cells nearest to its line into shore with its own reflection, and
+  changes no other cell.
+- A candidate is tried if, with it built, every berth is still all water, and a square as wide as
+  the passage (in whole cells) can float from it to open sea. No other is tried.
+- Today's berths are judged on the map as it was read, and a candidate's with that candidate built.
+- The recommended breakwater is one of the candidates, and cuts no berth off. It gives more calm
+  berths than today, and as many as any that was tried. If none is recommended, none of them gives
+  more than today.
+- A berth that goes from calm to rough has a row in that candidate's table, naming it as harmed.
+- No harbor is accepted with fewer than 10 cells to a wavelength, and no other is refused for short
+  waves. The cell size that's asked for is the largest, to the millimeter, that suits every sea.
+- Each arm reflects as one of the searches says. That it's the arm's own search is only tested.
 
 Checked on every run: each solution is put back into the grid's equations, and the run is refused
-if it doesn't satisfy them.
+if it doesn't satisfy them. That doesn't show that they're the right equations.
 
-Only tested: the wavelengths and the wave heights (against exact answers for an empty sea, a channel
-and a round island), reading the file, which cells a breakwater covers, which arms a search
-proposes, how ties are broken, and the printed maps and text.
+Only tested:
+- The wavelengths and the solver: against exact answers for an empty sea, channels and a round
+  island, and on random charts that are turned, mirrored or drawn with more sea around them.
+- Reading the file, including which cells are land and which make up each berth.
+- Which arms a search proposes, against a plain search on random maps.
+- Adding up the calm berths, breaking ties, naming the berths that are cut off, choosing which
+  candidates to list and to map, and all the printed maps and text. Whole reports on random small
+  harbors are compared with those of a plain model, src/model.tests, which uses the same solver.
+- The refusals' wording, and the exit codes.
