@@ -72,3 +72,21 @@ test "a height is never below the one that was solved, nor a millimeter above it
     expect 0.0 <= F64(heights.at(cell).units) - millimeters < 1.0
   }
 }
+
+test "a berth at the end of a long quay isn't calmed by the map's edge lying close by" {
+  site = harbor_file.parse("""
+    cell 2
+    depth 4
+    limit 0.55
+    passage 2
+    shore # reflects 0.9
+    sea west period 4.2 from 280 height 1
+    map
+    {"#".repeat(200)}
+    {".".repeat(199)}A
+    """).harbor
+
+  // With 120 more cells of sea drawn on every side, the wave is 0.589 m.
+  berth = conditions(site, patterns(site, site.chart))[0]
+  expect 0.585 <= berth.height <= 0.593 and not berth.is_calm
+}
