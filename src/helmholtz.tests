@@ -169,6 +169,34 @@ test "drawing more of the open sea doesn't change the heights" (seed: u32) {
   }
 }
 
+// Waves that graze the map's edge are the hardest to absorb, and only a long map has them.
+test "on a long map too, drawing more of the open sea changes nothing" (seed: u32) {
+  set_time_limit(120s)
+  var rng = random.new(seed)
+  length = 20 + rng.below(300)
+  (columns, rows) = if rng.below(2) == 0 { (length, 3) } else { (3, length) }
+  quay = Area.of_size(columns, rows).grown(-1)
+  reflection: Reflection = rng.float()
+  k = tau / [10.0, 17.0, 60.0, 300.0, 5000.0][rng.below(5)]
+  inward = Step { east: 5, south: 5 }
+  tight =
+    Basin.new(chart_of(columns, rows, cell => if quay.has(cell) { reflection } else { none }), k)
+  roomy = Basin.new(
+    chart_of(columns + 10, rows + 10, cell => {
+      if quay.has(cell.moved(inward, -1)) { reflection } else { none }
+    }),
+    k,
+  )
+
+  for comes_from in rng.below(20)..100 by 20 {
+    heights = tight.amplification(F64(comes_from))
+    roomy_heights = roomy.amplification(F64(comes_from))
+    for cell in heights.area.cells() {
+      expect roomy_heights.at(cell.moved(inward)).is_near(heights.at(cell), 0.003)
+    }
+  }
+}
+
 // Splits the wave in a channel into the parts that run toward its end and away from it, from two
 // neighboring cells. Returns the second's height as a share of the first's.
 fn measured_reflection(near: Complex, far: Complex, k: F64) -> F64 {
