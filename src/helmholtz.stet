@@ -12,9 +12,8 @@ import ./sea { Bearing }
 import ./sparse { Entry, Row, Solver }
 
 const whole_wave_margin = 1
-const open_margin = 4
-const layer_cells = 10
-const peak_damping = 2.0  // per cell, at the layer's outer edge
+const open_margin = 2
+const layer_cells = 14
 
 // A chart's equations for one wavelength. Making one is slow, and then each direction is quick.
 pub type Basin { map: Area, k: F64, unknowns: Grid<Size?>, unknown_count: Size, solver: Solver }
@@ -96,10 +95,17 @@ fn stretched_size(open: Area, k: F64, cell: Cell, side: Step) -> (Complex, Compl
   (stretch(x, open.left, open.right, k), stretch(y, open.top, open.bottom, k))
 }
 
+// The imaginary part absorbs waves that travel outward, and the real part those that only fade.
+// The numbers here and in `damping` were tuned for the least reflection from a layer this thick.
 fn stretch(position: F64, open_start: Int, open_end: Int, k: F64) -> Complex {
   into_layer = max(max(F64(open_start) - position, position - F64(open_end)), 0.0)
-  Complex { re: 1.0, im: peak_damping * (into_layer / F64(layer_cells)).powi(3) / k }
+  extra = damping(into_layer) / k
+  Complex { re: 1.0 + 0.7 * extra, im: extra }
 }
+
+// The damping per cell starts gently, so as not to reflect a wave that meets the layer head on. It
+// then grows exponentially, since a wave that grazes the layer feels only a small share of it.
+fn damping(into_layer: F64) -> F64 { 0.1 * ((into_layer / 2.0).cosh() - 1.0) }
 
 // Returns the slope toward a shore, per unit of η. It's that of a wave that meets the shore head on
 // plus its reflection, taken between the points half a cell to either side of the waterline.
