@@ -251,3 +251,39 @@ test "a stair counts as its diagonal, and a straight shore or a square corner in
   expect southern_shore(["..#", "..#", "###"]) == 1.0
   expect southern_shore(["#.#", "#.#", "###"]) == 1.0
 }
+
+// Sends a sea head on at a long, straight wall that faces this bearing. Returns the height of the
+// wave that comes back, as a share of the one that arrives.
+fn wall_reflection(facing: Bearing, given: Reflection) -> F64 {
+  chart = chart_of(121, 121, cell => {
+    (out, along) = from_wall(cell, facing)
+    if -3.0 < out < 0.01 and along.abs() < 59.0 { given } else { none }
+  })
+
+  k = tau / 16.0
+  basin = Basin.new(chart, k)
+  surface = basin.solver.solve(basin.forcing(facing))
+  var arriving = complex.zero, leaving = complex.zero
+  for cell in chart.area().cells() {
+    (out, along) = from_wall(cell, facing)
+    if (out - 10.0).abs() >= 8.0 or along.abs() >= 32.0 { continue }
+
+    // A smooth window keeps the two waves apart, and leaves out those from the wall's ends.
+    weight = ((pi * (out - 10.0) / 16.0).cos() * (pi * along / 64.0).cos()).powi(2)
+    sample = surface[basin.offshore_unknown(cell)] * weight
+    arriving += sample * complex.phase(k * out)
+    leaving += sample * complex.phase(-k * out)
+  }
+
+  leaving.abs() / arriving.abs()
+}
+
+// Returns how far a cell lies out from the middle of that wall, and how far along it.
+fn from_wall(cell: Cell, facing: Bearing) -> (F64, F64) {
+  (east, south, angle) = (F64(cell.column - 60), F64(cell.row - 60), facing.to_radians())
+  (east * angle.sin() - south * angle.cos(), east * angle.cos() + south * angle.sin())
+}
+
+test "a beach that slants by one cell in three reflects as strongly as it was told to" {
+  expect wall_reflection(18.4, 0.15).is_near(0.15, 0.015)
+}
