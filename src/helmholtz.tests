@@ -287,3 +287,13 @@ fn from_wall(cell: Cell, facing: Bearing) -> (F64, F64) {
 test "a beach that slants by one cell in three reflects as strongly as it was told to" {
   expect wall_reflection(18.4, 0.15).is_near(0.15, 0.015)
 }
+
+// At 16 cells to a wavelength, stairs scatter up to 4% of a reflection aside, and send back 0.03 of
+// their own, which only shows below 0.1. Both shrink with the cells, and a wrong length doesn't.
+test "a straight shore reflects as strongly as it was told to, whichever way it runs" (seed: u32) {
+  set_time_limit(120s)
+  var rng = random.new(seed)
+  given: Reflection = F64(rng.below(21)) / 20.0
+  tolerance = if given < 0.1 { 0.035 } else { 0.012 + 0.04 * given }
+  expect wall_reflection(F64(rng.below(360)), given).is_near(given, tolerance)
+}
