@@ -116,17 +116,20 @@ fn slope_at_shore(reflection: Reflection, k: F64) -> Complex {
 }
 
 // A slanting shore is drawn as stairs, which are longer than it is and would absorb too much. So
-// the two sides of a stair share the length of its diagonal.
+// the two sides of a stair count for less: half a diagonal if the shore turns again after that one
+// cell, and half a cell if it runs straight on. At any slope, they add up to within about 2%.
 fn shore_length(chart: Chart, cell: Cell, side: Step) -> F64 {
-  is_stair = [-1, 1].any(turn => {
+  var length = 1.0
+  for turn in [-1, 1] {
     along = Step { east: side.south * turn, south: side.east * turn }
-    is_corner = not chart.is_water(cell.moved(along))
-    turns_back = chart.is_water(cell.moved(side).moved(along, -1))
-      or chart.is_water(cell.moved(along).moved(side, -1))
-    is_corner and turns_back
-  })
+    if chart.is_water(cell.moved(along)) { continue }
+    if chart.is_water(cell.moved(side).moved(along, -1)) { return F64(0.5).sqrt() }
 
-  if is_stair { F64(0.5).sqrt() } else { 1.0 }
+    // If both sides run straight on, this is a square corner and not a stair.
+    if chart.is_water(cell.moved(along).moved(side, -1)) { length = 0.5 }
+  }
+
+  length
 }
 
 // Orders cells by nested dissection: each half, and then the line between them. Solving n cells in

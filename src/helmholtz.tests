@@ -242,11 +242,11 @@ fn southern_shore(rows: [Str]) -> F64 {
   shore_length(chart, middle, Step { south: 1 })
 }
 
-test "a stair counts as its diagonal, and a straight shore or a square corner in full" {
+test "a stair's sides count for less, and a straight shore or a square corner in full" {
   diagonal = F64(0.5).sqrt()
   expect southern_shore(["..#", "..#", ".##"]) == diagonal
-  expect southern_shore(["...", "..#", "###"]) == diagonal
-  expect southern_shore(["...", "#..", "###"]) == diagonal
+  expect southern_shore(["...", "..#", "###"]) == 0.5
+  expect southern_shore(["...", "#..", "###"]) == 0.5
   expect southern_shore(["...", "...", "###"]) == 1.0
   expect southern_shore(["..#", "..#", "###"]) == 1.0
   expect southern_shore(["#.#", "#.#", "###"]) == 1.0
