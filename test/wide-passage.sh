@@ -35,4 +35,9 @@ END
   esac || { echo "$*: it exited with $status"; tail -n 3 printed; exit 1; }
 }
 
-check pond 500 500 500
+for share in 10 2 1; do
+  check open 300 300 $((300 / share))
+  check open 700 1 $((700 / share))
+  check open 1 700 $((700 / share))
+  check pond 500 500 $((500 / share))
+done
