@@ -43,6 +43,16 @@ pub fn Area.grown(self, margin: Int) -> Area {
   }
 }
 
+// The line of its cells that lies along one of the four `sides`.
+pub fn Area.edge(self, side: Step) -> Area {
+  Area {
+    left: if side.east > 0 { @right - 1 } else { @left },
+    top: if side.south > 0 { @bottom - 1 } else { @top },
+    right: if side.east < 0 { @left + 1 } else { @right },
+    bottom: if side.south < 0 { @top + 1 } else { @bottom },
+  }
+}
+
 // Lists the cells in reading order.
 pub fn Area.cells(self) -> List<Cell> {
   claim every cell: Cell { result.has(cell) == @has(cell) }

@@ -15,6 +15,12 @@ spec fn covers(position: Cell, width: Int, cell: Cell) -> Bool {
   0 <= cell.column - position.column < width and 0 <= cell.row - position.row < width
 }
 
+spec fn is_under_rim(position: Cell, width: Int, cell: Cell) -> Bool {
+  covers(position, width, cell)
+    and not (0 < cell.column - position.column < width - 1
+      and 0 < cell.row - position.row < width - 1)
+}
+
 spec fn is_afloat(chart: Chart, width: Int, position: Cell) -> Bool {
   every cell: Cell {
     if covers(position, width, cell) { chart.is_water(cell) }
@@ -63,23 +69,36 @@ pub fn cut_off(chart: Chart, width: Width, cells: [Cell]) -> Set<Cell> {
     invariant every done in cells[..index] { found.has(done) or has_way_out(chart, width, done) }
     invariant every lost in found { not has_way_out(chart, width, lost) }
 
-    if not is_covered(cell, width, positions) { found.add(cell) }
+    // A boat that lies over a cell can't leave without the rim of its square passing over it.
+    proof leaves_by_rim(chart, width, cell)
+    if not is_under_any_rim(cell, width, positions) { found.add(cell) }
   }
 
   found
 }
 
-fn is_covered(cell: Cell, width: Width, positions: Set<Cell>) -> Bool {
-  claim result == any position in positions { covers(position, width, cell) }
+fn is_under_any_rim(cell: Cell, width: Width, positions: Set<Cell>) -> Bool {
+  claim result == any position in positions { is_under_rim(position, width, cell) }
 
   first = Cell { column: cell.column - width + 1, row: cell.row - width + 1 }
-  not Area.square(first, width).all(position => not positions.has(position))
+  covering = Area.square(first, width)
+  grid.sides.any(side => not covering.edge(side).all(position => not positions.has(position)))
 }
 
-fn boat_fits(chart: Chart, width: Width, position: Cell) -> Bool {
+// A boat that comes from the next position only has to find water along its leading edge.
+fn boat_fits(chart: Chart, width: Width, position: Cell, afloat: Set<Cell>) -> Bool {
+  proved require every known in afloat { is_afloat(chart, width, known) }
+
   claim result == is_afloat(chart, width, position)
 
-  Area.square(position, width).all(cell => chart.is_water(cell))
+  square = Area.square(position, width)
+  for heading in grid.sides {
+    if afloat.has(position.moved(heading, -1)) {
+      return square.edge(heading).all(cell => chart.is_water(cell))
+    }
+  }
+
+  square.all(cell => chart.is_water(cell))
 }
 
 // Floods inward from just beyond the map, and returns every position from which a boat can leave.
@@ -101,7 +120,7 @@ fn reachable_positions(chart: Chart, width: Width) -> Set<Cell> {
     invariant misses_nothing(chart, width, reached, waiting)
 
     if reached.has(position) or not range.has(position) { continue }
-    if not boat_fits(chart, width, position) { continue }
+    if not boat_fits(chart, width, position, reached) { continue }
     reached.add(position)
     proof neighbors_can_leave(chart, width, position)
     waiting.extend(position.neighbors())

@@ -68,3 +68,36 @@ proof fn open_water_can_leave(chart: Chart, width: Int) {
     }
   }
 }
+
+spec fn has_way_out_by_rim(chart: Chart, width: Int, cell: Cell) -> Bool {
+  any position: Cell {
+    is_under_rim(position, width, cell) and can_leave(chart, width, position)
+  }
+}
+
+proof fn leaves_by_rim(chart: Chart, width: Int, cell: Cell) {
+  require chart.area().has(cell)
+
+  claim has_way_out(chart, width, cell) == has_way_out_by_rim(chart, width, cell)
+
+  prove every start: Cell, route: Route {
+    if covers(start, width, cell) and leads_out(chart, width, start, route.positions) {
+      has_way_out_by_rim(chart, width, cell)
+    }
+  } by {
+    rim_passes_over(chart, width, cell, start, route.positions)
+  }
+}
+
+proof fn rim_passes_over(chart: Chart, width: Int, cell: Cell, start: Cell, positions: [Cell]) {
+  require chart.area().has(cell)
+
+  claim if covers(start, width, cell) and leads_out(chart, width, start, positions) {
+    has_way_out_by_rim(chart, width, cell)
+  }
+
+  leaves_by(chart, width, start, Route { positions })
+  if positions.size > 0 {
+    rim_passes_over(chart, width, cell, positions[0], positions[1..])
+  }
+}
