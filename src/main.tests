@@ -99,6 +99,12 @@ test "a map says that its candidate is ruled out only if that one is" with scena
   })
 }
 
+test "a breakwater that's built across a berth is drawn whole" with scenarios {
+  with_harbor("breakwater pier from 9,1 to 12,1 reflects 0.3\n" + cove, () => {
+    expect run_command("harbor --show pier").stdout.contains("●●●●#\n")
+  })
+}
+
 test "a search lists its five best arms, or all, beside the keeper's own" with scenarios {
   set_time_limit(120s)
   lines = "search length 10 every 12 reflects 0.3\nbreakwater stub from 6,5 to 6,5 reflects 1\n"
