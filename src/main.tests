@@ -151,6 +151,18 @@ test "the report on any small harbor is the plain model's" (seed: u32) with scen
   with_harbor("", () => { _ = checked_output(seed) })
 }
 
+test "any candidate's map is the plain model's, even if it's ruled out" (seed: u32) with scenarios {
+  set_time_limit(120s)
+  var rng = random.new(seed), site = model.random_site(edit rng)
+  while site.refusal() is not none { site = model.random_site(edit rng) }
+  with_harbor(site.file(), () => {
+    for (name, map) in site.candidate_maps() {
+      printed = run_command("harbor --show {name}").stdout
+      expect model.gist(printed).join("\n").contains(map)
+    }
+  })
+}
+
 test "the model's harbors lead to every kind of finding" with scenarios {
   set_time_limit(120s)
   with_harbor("", () => {

@@ -182,6 +182,11 @@ fn Site.map_rows(self, wall: Wall?) -> List<Text> {
   List.filled_by(rows.size, index => "{index} {rows[index]}")
 }
 
+// Returns each candidate's name, and the map with it built.
+pub fn Site.candidate_maps(self) -> List<(Text, Text)> {
+  @walls.map(wall => (wall.name, @map_rows(wall).join("\n")))
+}
+
 fn Site.effects(self, today: [Meters], built: [Meters]) -> List<Text> {
   var calmed = List<Text>(), eased = List<Text>(), worsened = List<Text>(), spoiled = List<Text>()
   for index, berth in @berths() {
