@@ -33,7 +33,9 @@ pub fn draw(harbor: Harbor, chart: Chart, patterns: [Pattern]) -> Text {
   })
 
   for berth in harbor.berths {
-    for cell in berth.cells { marks.set(cell, berth.mark) }
+    for cell in berth.cells {
+      if chart.is_water(cell) { marks.set(cell, berth.mark) }
+    }
   }
 
   margin = "{marks.area.bottom - 1} ".size
