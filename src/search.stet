@@ -20,9 +20,16 @@ const directions = [
   Step { east: -1, south: -1 },
 ]
 
+// It runs from its start as far as this search's length lets it, and has this search's reflection.
+spec fn Search.shapes(self, arm: Breakwater, chart: Chart, cell_size: Length) -> Bool {
+  length = F64(@length.units) / F64(cell_size.units)
+  identical(arm.reflection, @reflection)
+    and any direction in directions { tip(chart, arm.start, direction, length) == arm.end }
+}
+
 pub fn arms(searches: [Search], chart: Chart, cell_size: Length) -> List<Breakwater> {
   claim every arm in result {
-    any search in searches { identical(arm.reflection, search.reflection) }
+    any search in searches { search.shapes(arm, chart, cell_size) }
   }
 
   var found = List<Breakwater>(), seen = Set<(Cell, Cell, u64)>()
