@@ -96,7 +96,6 @@ proof fn rim_passes_over(chart: Chart, width: Int, cell: Cell, start: Cell, posi
     has_way_out_by_rim(chart, width, cell)
   }
 
-  leaves_by(chart, width, start, Route { positions })
   if positions.size > 0 {
     rim_passes_over(chart, width, cell, positions[0], positions[1..])
   }
