@@ -1,13 +1,22 @@
 # Notes
 
 ## Open questions
+- **Are 10 cells to a wavelength enough?** For now they are, but near that floor a berth can be calm
+  only because the grid is coarse, as the example's berth A is (see README.md). The alternatives are
+  a higher floor, which means drawing larger maps, or a warning for berths near the limit.
+- **May the only way out lead through another berth?** For now it may: berths count as empty water,
+  so a breakwater can be recommended that leaves no gap but the one where a boat is moored. The
+  alternative is to treat other berths as obstacles, which would refuse tightly drawn harbors.
 - **May a breakwater spoil one calm berth to calm two others?** For now it may. "The most berths"
   is the number that are calm once it's built, and the report names each berth that is lost.
 - **How narrow a gap cuts a berth off?** The spec doesn't say, and the calmest harbor is one that
   is all but closed. So the keeper has to state the width that boats need, as `passage`.
-- **Who proposes the candidates?** Both: the keeper may name some, and may ask for a search.
+- **Who proposes the candidates?** Both: the keeper may name some, and may ask for a search. An
+  arm that would cut a berth off is ruled out, and no shorter one is tried in its place.
 - **What lies beyond the map?** Open sea on every side, since the harbor is on an island. Land that
-  isn't drawn neither shelters nor reflects.
+  isn't drawn neither shelters nor reflects. A creek that runs off the map counts as a way out, so a
+  dam across the real entrance can then be recommended. The alternative is for the keeper to say
+  which edges are open.
 
 ## Rules that must always hold
 1. A berth is called calm only if it meets my limit in every sea that I listed.
@@ -22,6 +31,7 @@
 ## Other rules
 - Lengths have up to three decimals and run from 0.001 m to 100 km. Periods run from 0.1 to 3600 s.
 - Heights are rounded up to the millimeter before they're judged. A wave at the limit is calm.
+  On a map with no land, the solver's last digits can round a sea at the limit up to rough.
 - A boat needs a square of water as wide as the passage, rounded up to whole cells, and the square
   doesn't turn. So a diagonal channel has to be about 1.4 times as wide.
 - A berth is cut off if that square can reach none of its cells, or if any of them is built on.
@@ -36,3 +46,5 @@
   roughest berth is calmest, and then the first, with named ones ahead of arms.
 - A berth is listed as helped or harmed if it crosses the limit, or its highest wave changes by a
   tenth of the limit or more.
+- With `--each-sea`, the maps of seas that share a period are printed together.
+- A breakwater that's built on a berth hides that part of the berth on its map.

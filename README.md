@@ -52,22 +52,26 @@ file that can't be read, and with 3 if the output can't be written.
   roughest of them counts. Separate patches of one letter become `B-1`, `B-2` and so on.
 - A `breakwater` is a straight candidate between two cells. They're given as `column,row`, counted
   from 0 as on the printed maps.
-- A `search` tries arms of that `length` in eight directions, starting `every` so many meters along
-  the shore. You may have any number of both kinds of line.
+- A `search` tries arms of that `length` in eight directions from the shore. Those that run the same
+  way start at least `every` so many meters apart, in a straight line, so a pier that's nearer than
+  that to another shore may get none. You may have any number of both kinds of line.
 
 ## What the model leaves out
 
 It solves the Helmholtz equation for regular waves in water of one depth, with no friction,
 breaking or overtopping, so it overstates sharp resonances. Real seas mix periods and directions:
 list a few near each one that matters. Everything beyond the map is open sea, so draw any land that
-shelters the harbor or hems in its entrance.
+shelters the harbor or hems in its entrance. Water that reaches any edge counts as a way out, so
+close off a creek that boats can't leave by.
 
 A wavelength needs at least 10 cells, and shorter waves are refused. More is better: around a round
 island, the heights that were sampled are off by up to 15% of the arriving wave's at 12 cells, and
-6% at 36.
+6% at 36. That can change a verdict. The example has 11 cells to its shortest waves, and its berth A
+is calm at 0.133 m, but rough at 0.167 m if each cell is redrawn as 4 by 4. So check the advice on a
+finer map before you build.
 
-One period takes about 0.05 s on a map of 200 by 100 cells, and 12 s and 1 GB on one of 800 by 800.
-Each candidate costs that again, and they're solved on all cores at once.
+One period takes 0.05 to 0.2 s on a map of 200 by 100 cells, and 12 to 25 s and 1.2 GB on one of 800
+by 800. Each candidate costs that again, and they're solved on all cores at once.
 
 ## What's proved, and what's tested
 
@@ -91,17 +95,19 @@ Proved:
 - A berth that goes from calm to rough has a row in that candidate's table, naming it as harmed.
 - No harbor is accepted with fewer than 10 cells to a wavelength, and no other is refused for short
   waves. The cell size that's asked for is the largest, to the millimeter, that suits every sea.
-- Each arm reflects as one of the searches says. That it's the arm's own search is only tested.
+- Each arm takes its length and its reflection from the same search. Where it starts, and where that
+  length makes it end, are only tested.
 
 Checked on every run: each solution is put back into the grid's equations, and the run is refused
 if it doesn't satisfy them. That doesn't show that they're the right equations.
 
 Only tested:
-- The wavelengths and the solver: against exact answers for an empty sea, channels and a round
-  island, and on random charts that are turned, mirrored or drawn with more sea around them.
+- The wavelengths and the solver: against exact answers for an empty sea, channels, straight shores
+  at any bearing and a round island, on random charts that are turned or mirrored, and on those and
+  long quays with more sea drawn around them.
 - Reading the file, including which cells are land and which make up each berth.
 - Which arms a search proposes, against a plain search on random maps.
 - Adding up the calm berths, breaking ties, naming the berths that are cut off, choosing which
   candidates to list and to map, and all the printed maps and text. Whole reports on random small
   harbors are compared with those of a plain model, src/model.tests, which uses the same solver.
-- The refusals' wording, and the exit codes.
+- The refusals' wording, the exit codes, and that a wide passage doesn't stall a run.
