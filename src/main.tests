@@ -12,6 +12,12 @@ fn refusal(message: Str) -> CommandResult {
   CommandResult { exit_code: 1, stderr: "calm-berths: {message}\n" }
 }
 
+fn expect_report(text: Str, stdout: Str) {
+  with_harbor(text, () => {
+    expect run_command("harbor") == CommandResult { exit_code: 0, stdout }
+  })
+}
+
 test "short waves are refused, and the cell size that's asked for is accepted" with scenarios {
   with_harbor(cove.replace("cell 2", "cell 5"), () => {
     expect run_command("harbor") == refusal(
@@ -115,6 +121,53 @@ test "a search lists its five best arms, or all, beside the keeper's own" with s
     expect brief.contains("--all lists {arms - 5} more") and brief.contains("Recommended: arm-")
     expect run_command("harbor --all").stdout.count("\narm-") == arms
   })
+}
+
+test "a breakwater is ruled out if the only gap that it leaves is a berth" with scenarios {
+  bay = """
+    cell 1
+    depth 4
+    limit 0.2
+    passage 2
+    shore # reflects 0.5
+    sea wind period 5 from 180 height 0.3
+    breakwater mole from 4,5 to 8,5 reflects 0.4
+    map
+    ############
+    #.A........#
+    #..........#
+    #..........#
+    #..........#
+    ####.....BB#
+    ............
+    """
+  expect_report(bay, """
+    sea   period  from  height  wavelength
+    wind     5 s  180°   0.3 m      27.9 m
+
+    Highest wave in any sea, today
+      0         10
+    0 ############
+    1 #░A░░░░░░░░#
+    2 #░░░░░░░░░░#
+    3 #░░░░░░░░░░#
+    4 #░░░░░░░░░░#
+    5 ####░░░░░BB#
+    6 ░░░░░░░░░░░░
+      · to 0.2 m   ░ to 0.4 m   ▒ to 0.6 m   ▓ to 1 m   █ higher
+
+    Calm berths today: 0 of 2, at a limit of 0.2 m
+    berth  highest wave  in sea
+    A           0.314 m  wind    rough
+    B           0.261 m  wind    rough
+
+    Candidates, best first: 0 solved, 1 ruled out
+
+    mole from 4,5 to 8,5 reflects 0.4: ruled out, cuts off A
+
+    No breakwater is recommended: no candidate gives more calm berths and leaves all open.
+
+    """)
 }
 
 const klippviken: [u8] = embed "../examples/klippviken.harbor"
