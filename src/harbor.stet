@@ -57,11 +57,25 @@ pub fn Harbor.boat_width(self) -> passage.Width {
   @sizes.passage.units.ceil_div(@sizes.cell.units)
 }
 
-// On this chart, every berth is all water, and a boat can get from it to open water.
+// On this chart, a boat can get from the berth to open water, if need be through other berths.
+spec fn has_way_out(chart: Chart, width: Int, berth: Berth) -> Bool {
+  any cell in berth.cells { passage.has_way_out(chart, width, [], cell) }
+}
+
+// It can do so without running onto another of the berths.
+spec fn has_clear_way_out(chart: Chart, width: Int, berths: [Berth], berth: Berth) -> Bool {
+  others = berths.flat_map(each => each.cells).filter(cell => not berth.cells.has(cell))
+  any cell in berth.cells { passage.has_way_out(chart, width, others, cell) }
+}
+
+// On this chart, every berth is all water and has a way out, and a clear one if it has one today.
 pub spec fn Harbor.is_open_on(self, chart: Chart) -> Bool {
   every berth in @berths {
     every cell in berth.cells { chart.is_water(cell) }
-      and any cell in berth.cells { passage.has_way_out(chart, @boat_width(), cell) }
+      and has_way_out(chart, @boat_width(), berth)
+      and if has_clear_way_out(@chart, @boat_width(), @berths, berth) {
+        has_clear_way_out(chart, @boat_width(), @berths, berth)
+      }
   }
 }
 

@@ -1,3 +1,6 @@
+import random
+import ./harbor_file
+import ./model
 import ./sketches { sketch }
 
 test "a berth is open if boats can reach one end of it, and nothing is built on it" {
@@ -8,4 +11,16 @@ test "a berth is open if boats can reach one end of it, and nothing is built on 
   expect harbor.berths_cut_off(sketch(["###", "...", "..."]).chart) == ["A"]
   expect harbor.berths_cut_off(sketch(["#.#", "...", ".#."]).chart) == ["A"]
   expect harbor.berths_cut_off(sketch(["#.#", "...", "#.."]).chart).is_empty()
+}
+
+test "any breakwater cuts off the berths that the plain model says" (seed: u32) {
+  set_time_limit(120s)
+  var rng = random.new(seed), site = model.random_basin(edit rng)
+  while site.refusal() is not none { site = model.random_basin(edit rng) }
+  file = harbor_file.parse(site.file())
+  losses = file.candidates.map(wall => {
+    (wall.name, file.harbor.berths_cut_off(wall.built_on(file.harbor.chart)).join(" "))
+  })
+
+  expect losses == site.candidate_losses()
 }

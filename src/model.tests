@@ -25,6 +25,16 @@ fn random_cell(edit rng: random.Rng, area: Area) -> Cell {
 
 pub fn random_site(edit rng: random.Rng) -> Site {
   rows = random_rows(edit rng, "#:........")
+  random_site_on(edit rng, rows)
+}
+
+// It's walled on three sides, so a breakwater often leaves a berth as the only gap.
+pub fn random_basin(edit rng: random.Rng) -> Site {
+  rows = random_rows(edit rng, "#...................").map(row => "#{row}#")
+  random_site_on(edit rng, ["#".repeat(rows[0].size)] + rows)
+}
+
+fn random_site_on(edit rng: random.Rng, rows: [Text]) -> Site {
   area = Area.of_size(rows[0].size, rows.size)
   var marks = Grid.new(area, cell => Char(rows[cell.row][cell.column]))
   for letter in "CAEBD".chars {
@@ -109,26 +119,41 @@ fn Site.berths(self) -> List<Char> {
   "ABCDE".char_list().filter(berth => not @cells_of(berth).is_empty())
 }
 
-// Spreads a boat's positions from one far out at sea, until no more are found.
-fn Site.cut_off(self, wall: Wall?) -> List<Char> {
+// Spreads a boat's positions from all those over the berth, and sees if one lies off the map.
+fn Site.can_leave(self, berth: Char, wall: Wall?, keeps_clear: Bool) -> Bool {
   marks = @marks_with(wall)
   width = (@passage.units + 1999) / 2000
-  afloat = marks.area.grown(4)
+  others = @berths().filter(other => other != berth).flat_map(other => @cells_of(other))
+  own = @cells_of(berth)
+  var reached = Set<Cell>()
+  var waiting = marks.area.grown(width)
     .cells()
-    .filter(corner => Area.square(corner, width).all(cell => is_water(marks, cell)))
-  var reached = Set.of([afloat[0]]), known = 0
-  while reached.size > known {
-    known = reached.size
-    for corner in afloat {
-      if corner.neighbors().any(next => reached.has(next)) { reached.add(corner) }
+    .filter(corner => own.any(cell => Area.square(corner, width).has(cell)))
+  while waiting.pop() is some(corner) {
+    square = Area.square(corner, width)
+    if not square.all(cell => is_water(marks, cell)) or not reached.add(corner) { continue }
+    if square.all(cell => not marks.area.has(cell)) { return true }
+    for next in corner.neighbors() {
+      runs_on = others.any(cell => Area.square(next, width).has(cell) and not square.has(cell))
+      if not (keeps_clear and runs_on) { waiting.push(next) }
     }
   }
 
+  false
+}
+
+fn Site.cut_off(self, wall: Wall?) -> List<Char> {
+  marks = @marks_with(wall)
   @berths().filter(berth => {
-    cells = @cells_of(berth)
-    cells.any(cell => marks.at(cell) == '●')
-      or not reached.any(corner => cells.any(cell => Area.square(corner, width).has(cell)))
+    is_clear_today = @can_leave(berth, none, keeps_clear: true)
+    @cells_of(berth).any(cell => marks.at(cell) == '●')
+      or not @can_leave(berth, wall, keeps_clear: is_clear_today)
   })
+}
+
+// Returns each candidate's name, and the berths that it cuts off.
+pub fn Site.candidate_losses(self) -> List<(Text, Text)> {
+  @walls.map(wall => (wall.name, names(@cut_off(wall))))
 }
 
 // Returns the highest wave at each cell, and solves each sea by itself.

@@ -39,21 +39,37 @@ spec fn are_adjacent(a: Cell, b: Cell) -> Bool {
     or (a.column == b.column and (a.row == b.row + 1 or b.row == a.row + 1))
 }
 
-// A boat at `start` that follows the positions stays afloat, and ends up wholly beyond the map.
-spec fn leads_out(chart: Chart, width: Int, start: Cell, positions: [Cell]) -> Bool {
-  if not is_afloat(chart, width, start) { return false }
-  if positions.size == 0 { return is_beyond(chart.area(), width, start) }
-  are_adjacent(start, positions[0]) and leads_out(chart, width, positions[0], positions[1..])
+// The boat's square takes in none of the moored cells, though it may be over some already.
+spec fn is_clear_step(width: Int, moored: [Cell], before: Cell, after: Cell) -> Bool {
+  every cell in moored {
+    if covers(after, width, cell) { covers(before, width, cell) }
+  }
 }
 
-spec fn can_leave(chart: Chart, width: Int, position: Cell) -> Bool {
-  any route: Route { leads_out(chart, width, position, route.positions) }
+// A boat at `start` that follows the positions stays afloat, runs onto none of the moored cells,
+// and ends up wholly beyond the map.
+spec fn leads_out(
+  chart: Chart,
+  width: Int,
+  moored: [Cell],
+  start: Cell,
+  positions: [Cell],
+) -> Bool {
+  if not is_afloat(chart, width, start) { return false }
+  if positions.size == 0 { return is_beyond(chart.area(), width, start) }
+  are_adjacent(start, positions[0])
+    and is_clear_step(width, moored, start, positions[0])
+    and leads_out(chart, width, moored, positions[0], positions[1..])
+}
+
+spec fn can_leave(chart: Chart, width: Int, moored: [Cell], position: Cell) -> Bool {
+  any route: Route { leads_out(chart, width, moored, position, route.positions) }
 }
 
 // A boat that lies over this cell can get out to open water.
-pub spec fn has_way_out(chart: Chart, width: Int, cell: Cell) -> Bool {
+pub spec fn has_way_out(chart: Chart, width: Int, moored: [Cell], cell: Cell) -> Bool {
   any position: Cell {
-    covers(position, width, cell) and can_leave(chart, width, position)
+    covers(position, width, cell) and can_leave(chart, width, moored, position)
   }
 }
 
@@ -61,13 +77,16 @@ pub spec fn has_way_out(chart: Chart, width: Int, cell: Cell) -> Bool {
 pub fn cut_off(chart: Chart, width: Width, cells: [Cell]) -> Set<Cell> {
   require every cell in cells { chart.area().has(cell) }
 
-  claim every cell in cells { result.has(cell) == not has_way_out(chart, width, cell) }
+  claim every cell in cells { result.has(cell) == not has_way_out(chart, width, [], cell) }
 
   positions = reachable_positions(chart, width)
   var found = Set<Cell>()
   for index, cell in cells {
-    invariant every done in cells[..index] { found.has(done) or has_way_out(chart, width, done) }
-    invariant every lost in found { not has_way_out(chart, width, lost) }
+    invariant every done in cells[..index] {
+      found.has(done) or has_way_out(chart, width, [], done)
+    }
+
+    invariant every lost in found { not has_way_out(chart, width, [], lost) }
 
     // A boat that lies over a cell can't leave without the rim of its square passing over it.
     proof leaves_by_rim(chart, width, cell)
@@ -105,16 +124,16 @@ fn boat_fits(chart: Chart, width: Width, position: Cell, afloat: Set<Cell>) -> B
 fn reachable_positions(chart: Chart, width: Width) -> Set<Cell> {
   claim every position: Cell {
     result.has(position)
-      == (is_in_range(chart.area(), width, position) and can_leave(chart, width, position))
+      == (is_in_range(chart.area(), width, position) and can_leave(chart, width, [], position))
   }
 
   range = chart.area().grown(width)
   var reached = Set<Cell>(), waiting = positions_beyond(chart.area(), width)
   proof open_water_can_leave(chart, width)
   while waiting.pop() is some(position) {
-    invariant every done in reached { range.has(done) and can_leave(chart, width, done) }
+    invariant every done in reached { range.has(done) and can_leave(chart, width, [], done) }
     invariant every next in waiting {
-      if is_afloat(chart, width, next) { can_leave(chart, width, next) }
+      if is_afloat(chart, width, next) { can_leave(chart, width, [], next) }
     }
 
     invariant misses_nothing(chart, width, reached, waiting)
@@ -127,7 +146,8 @@ fn reachable_positions(chart: Chart, width: Width) -> Set<Cell> {
   }
 
   prove every start: Cell, route: Route {
-    if is_in_range(chart.area(), width, start) and leads_out(chart, width, start, route.positions) {
+    if is_in_range(chart.area(), width, start)
+        and leads_out(chart, width, [], start, route.positions) {
       reached.has(start)
     }
   } by {

@@ -27,7 +27,8 @@ proof fn route_is_found(
 ) {
   require width >= 1, misses_nothing(chart, width, reached, [])
 
-  claim if is_in_range(chart.area(), width, start) and leads_out(chart, width, start, positions) {
+  claim if is_in_range(chart.area(), width, start)
+      and leads_out(chart, width, [], start, positions) {
     reached.has(start)
   }
 
@@ -37,19 +38,19 @@ proof fn route_is_found(
 }
 
 proof fn neighbors_can_leave(chart: Chart, width: Int, position: Cell) {
-  require can_leave(chart, width, position)
+  require can_leave(chart, width, [], position)
 
   claim every next: Cell {
     if are_adjacent(next, position) and is_afloat(chart, width, next) {
-      can_leave(chart, width, next)
+      can_leave(chart, width, [], next)
     }
   }
 
   prove every next: Cell, route: Route {
     if are_adjacent(next, position)
         and is_afloat(chart, width, next)
-        and leads_out(chart, width, position, route.positions) {
-      can_leave(chart, width, next)
+        and leads_out(chart, width, [], position, route.positions) {
+      can_leave(chart, width, [], next)
     }
   } by {
     prove ([position] + route.positions)[1..] == route.positions
@@ -58,30 +59,32 @@ proof fn neighbors_can_leave(chart: Chart, width: Int, position: Cell) {
 }
 
 proof fn leaves_by(chart: Chart, width: Int, start: Cell, route: Route) {
-  claim if leads_out(chart, width, start, route.positions) { can_leave(chart, width, start) }
+  claim if leads_out(chart, width, [], start, route.positions) {
+    can_leave(chart, width, [], start)
+  }
 }
 
 proof fn open_water_can_leave(chart: Chart, width: Int) {
   claim every start: Cell {
     if is_beyond(chart.area(), width, start) and is_afloat(chart, width, start) {
-      can_leave(chart, width, start)
+      can_leave(chart, width, [], start)
     }
   }
 }
 
 spec fn has_way_out_by_rim(chart: Chart, width: Int, cell: Cell) -> Bool {
   any position: Cell {
-    is_under_rim(position, width, cell) and can_leave(chart, width, position)
+    is_under_rim(position, width, cell) and can_leave(chart, width, [], position)
   }
 }
 
 proof fn leaves_by_rim(chart: Chart, width: Int, cell: Cell) {
   require chart.area().has(cell)
 
-  claim has_way_out(chart, width, cell) == has_way_out_by_rim(chart, width, cell)
+  claim has_way_out(chart, width, [], cell) == has_way_out_by_rim(chart, width, cell)
 
   prove every start: Cell, route: Route {
-    if covers(start, width, cell) and leads_out(chart, width, start, route.positions) {
+    if covers(start, width, cell) and leads_out(chart, width, [], start, route.positions) {
       has_way_out_by_rim(chart, width, cell)
     }
   } by {
@@ -92,7 +95,7 @@ proof fn leaves_by_rim(chart: Chart, width: Int, cell: Cell) {
 proof fn rim_passes_over(chart: Chart, width: Int, cell: Cell, start: Cell, positions: [Cell]) {
   require chart.area().has(cell)
 
-  claim if covers(start, width, cell) and leads_out(chart, width, start, positions) {
+  claim if covers(start, width, cell) and leads_out(chart, width, [], start, positions) {
     has_way_out_by_rim(chart, width, cell)
   }
 
