@@ -4,9 +4,6 @@
 - **Are 10 cells to a wavelength enough?** For now they are, but near that floor a berth can be calm
   only because the grid is coarse, as the example's berth A is (see README.md). The alternatives are
   a higher floor, which means drawing larger maps, or a warning for berths near the limit.
-- **May the only way out lead through another berth?** For now it may: berths count as empty water,
-  so a breakwater can be recommended that leaves no gap but the one where a boat is moored. The
-  alternative is to treat other berths as obstacles, which would refuse tightly drawn harbors.
 - **May a breakwater spoil one calm berth to calm two others?** For now it may. "The most berths"
   is the number that are calm once it's built, and the report names each berth that is lost.
 - **How narrow a gap cuts a berth off?** The spec doesn't say, and the calmest harbor is one that
@@ -27,6 +24,8 @@
 5. If a candidate costs me a calm berth, it's listed as harming that berth.
 6. The heights are those of the Helmholtz equation for my map, and each shore reflects as
    strongly as I said.
+7. If a boat can leave its berth today without running onto another berth, it still can once I've
+   built what I'm told to.
 
 ## Other rules
 - Lengths have up to three decimals and run from 0.001 m to 100 km. Periods run from 0.1 to 3600 s.
@@ -35,7 +34,11 @@
 - A boat needs a square of water as wide as the passage, rounded up to whole cells, and the square
   doesn't turn. So a diagonal channel has to be about 1.4 times as wide.
 - A berth is cut off if that square can reach none of its cells, or if any of them is built on.
-- A harbor is refused if a berth is cut off already, or the passage is wider than the whole map.
+- A way out is clear if no step of the square takes in a new cell of another berth, even one with
+  the same mark. The square may start anywhere over its own berth, and overlap others there.
+- A berth that has a clear way out today is also cut off by a candidate that leaves it none.
+- A harbor is refused if a berth has no way out today, even through other berths, or the passage is
+  wider than the whole map.
 - Marks make one berth if they share a side. Berths with the same mark are numbered in reading order.
 - Candidates are tried one at a time, never together. Each is one cell thick, and lets no wave through.
 - A slanting breakwater takes the cell nearest to its line at each step, and a tie goes east or south.

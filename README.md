@@ -56,6 +56,10 @@ file that can't be read, and with 3 if the output can't be written.
   way start at least `every` so many meters apart, in a straight line, so a pier that's nearer than
   that to another shore may get none. You may have any number of both kinds of line.
 
+A candidate is ruled out if it cuts a berth off. If a boat can leave its berth today without running
+onto another berth, it has to be left such a clear way out. One that can't, such as a boat that's
+rafted behind another, only has to be left some way out. Waves pass through berths.
+
 ## What the model leaves out
 
 It solves the Helmholtz equation for regular waves in water of one depth, with no friction,
@@ -87,7 +91,10 @@ Proved:
 - A breakwater turns the water cells nearest to its line into shore with its own reflection, and
   changes no other cell.
 - A candidate is tried if, with it built, every berth is still all water, and a square as wide as
-  the passage (in whole cells) can float from it to open sea. No other is tried.
+  the passage (in whole cells) can float from it to open sea. If that square can leave a berth
+  today without taking in a new cell of another berth, it has to be able to still. No other
+  candidate is tried.
+- No harbor is refused because the only way out of a berth leads through another.
 - Today's berths are judged on the map as it was read, and a candidate's with that candidate built.
 - The recommended breakwater is one of the candidates, and cuts no berth off. It gives more calm
   berths than today, and as many as any that was tried. If none is recommended, none of them gives

@@ -11,6 +11,8 @@ pub fn Berth.is_built_on(self, chart: Chart) -> Bool {
   @cells.any(cell => not chart.is_water(cell))
 }
 
+pub fn Berth.is_within(self, cells: Set<Cell>) -> Bool { @cells.all(cell => cells.has(cell)) }
+
 pub data Drawing { chart: Chart, berths: List<Berth> }
 
 fn is_berth_mark(mark: Char) -> Bool { mark is 'A'..='Z' | 'a'..='z' | '0'..='9' }

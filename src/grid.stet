@@ -43,6 +43,15 @@ pub fn Area.grown(self, margin: Int) -> Area {
   }
 }
 
+pub fn Area.overlap(self, other: Area) -> Area {
+  Area {
+    left: max(@left, other.left),
+    top: max(@top, other.top),
+    right: min(@right, other.right),
+    bottom: min(@bottom, other.bottom),
+  }
+}
+
 // The line of its cells that lies along one of the four `sides`.
 pub fn Area.edge(self, side: Step) -> Area {
   Area {
@@ -70,6 +79,7 @@ pub fn Area.all(self, holds: fn(Cell) -> Bool) -> Bool {
     if @has(cell) { holds(cell) }
   }
 
+  if @left >= @right { return true }  // It may still have many rows.
   for row in @top..@bottom {
     for column in @left..@right {
       if not holds(Cell { column, row }) { return false }

@@ -1,6 +1,7 @@
 // A harbor that can be studied: its grid suits its seas, and boats can reach its berths.
 import ./chart { Chart }
 import ./drawing { Berth }
+import ./grid { Cell }
 import ./passage
 import ./sea { Sea }
 import ./units { Length }
@@ -17,10 +18,12 @@ pub type Harbor {
   pub readonly seas: List<Sea> where not it.is_empty(),
   pub readonly chart: Chart,
   pub readonly berths: List<Berth> where not it.is_empty(),
+  blocked_today: Set<Cell>,  // the berths' cells that have no clear way out
 }
   claim every each in @seas {
     @sizes.cell.units * 10 <= each.wavelength(@sizes.depth).units
   }
+  claim tells_clear_ways(@blocked_today, @chart, @sizes.boat_width(), @berths)
 
 pub data Unreachable { berths: List<Text>, passage: Length }
 
@@ -34,6 +37,13 @@ pub fn Harbor.new(sizes: Sizes, seas: [Sea], chart: Chart, berths: [Berth]) -> H
 
   claim if succeeds { result.is_open_on(chart) }
 
+  // A harbor isn't refused because the only way out of a berth leads through another.
+  claim if fails Unreachable(_) {
+    any berth in berths {
+      berth.is_built_on(chart) or not has_way_out(chart, sizes.boat_width(), berth)
+    }
+  }
+
   // Waves are refused only if they're too short, and the size that's asked for is too_short's.
   claim (fails sea.TooShort)
     == any each in seas { each.wavelength(sizes.depth).units < sizes.cell.units * 10 }
@@ -41,8 +51,9 @@ pub fn Harbor.new(sizes: Sizes, seas: [Sea], chart: Chart, berths: [Berth]) -> H
 
   if sea.too_short(seas, sizes.depth, sizes.cell) is some(refusal) { fail refusal }
 
-  harbor = Harbor { sizes, seas, chart, berths }
-  stranded = harbor.berths_cut_off(chart)
+  blocked_today = blocked_cells(chart, sizes.boat_width(), berths)
+  harbor = Harbor { sizes, seas, chart, berths, blocked_today }
+  stranded = harbor.names_cut_off(chart, blocked_today)
   if not stranded.is_empty() {
     fail Unreachable { berths: stranded, passage: sizes.passage }
   }
@@ -50,11 +61,11 @@ pub fn Harbor.new(sizes: Sizes, seas: [Sea], chart: Chart, berths: [Berth]) -> H
   harbor
 }
 
-pub fn Harbor.boat_width(self) -> passage.Width {
+pub fn Sizes.boat_width(self) -> passage.Width {
   // It's the fewest cells that span the passage.
-  claim (result - 1) * @sizes.cell.units < @sizes.passage.units <= result * @sizes.cell.units
+  claim (result - 1) * @cell.units < @passage.units <= result * @cell.units
 
-  @sizes.passage.units.ceil_div(@sizes.cell.units)
+  @passage.units.ceil_div(@cell.units)
 }
 
 // On this chart, a boat can get from the berth to open water, if need be through other berths.
@@ -64,17 +75,30 @@ spec fn has_way_out(chart: Chart, width: Int, berth: Berth) -> Bool {
 
 // It can do so without running onto another of the berths.
 spec fn has_clear_way_out(chart: Chart, width: Int, berths: [Berth], berth: Berth) -> Bool {
-  others = berths.flat_map(each => each.cells).filter(cell => not berth.cells.has(cell))
-  any cell in berth.cells { passage.has_way_out(chart, width, others, cell) }
+  any cell in berth.cells {
+    passage.has_way_out(chart, width, cells_of_others(berths, berth), cell)
+  }
+}
+
+spec fn cells_of_others(berths: [Berth], berth: Berth) -> [Cell] {
+  berths.flat_map(each => each.cells).filter(cell => not berth.cells.has(cell))
+}
+
+// A berth has a clear way out exactly if one of its cells isn't among the blocked ones.
+spec fn tells_clear_ways(blocked: Set<Cell>, chart: Chart, width: Int, berths: [Berth]) -> Bool {
+  every berth in berths {
+    has_clear_way_out(chart, width, berths, berth)
+      == any cell in berth.cells { not blocked.has(cell) }
+  }
 }
 
 // On this chart, every berth is all water and has a way out, and a clear one if it has one today.
 pub spec fn Harbor.is_open_on(self, chart: Chart) -> Bool {
   every berth in @berths {
     every cell in berth.cells { chart.is_water(cell) }
-      and has_way_out(chart, @boat_width(), berth)
-      and if has_clear_way_out(@chart, @boat_width(), @berths, berth) {
-        has_clear_way_out(chart, @boat_width(), @berths, berth)
+      and has_way_out(chart, @sizes.boat_width(), berth)
+      and if has_clear_way_out(@chart, @sizes.boat_width(), @berths, berth) {
+        has_clear_way_out(chart, @sizes.boat_width(), @berths, berth)
       }
   }
 }
@@ -83,8 +107,76 @@ pub spec fn Harbor.is_open_on(self, chart: Chart) -> Bool {
 pub fn Harbor.berths_cut_off(self, chart: Chart) -> List<Text> {
   claim result.is_empty() == @is_open_on(chart)
 
-  lost = passage.cut_off(chart, @boat_width(), @berths.flat_map(berth => berth.cells))
+  @names_cut_off(chart, blocked_cells(chart, @sizes.boat_width(), @berths))
+}
+
+// `blocked` holds the berths' cells that have no clear way out on this chart.
+fn Harbor.names_cut_off(self, chart: Chart, blocked: Set<Cell>) -> List<Text> {
+  proved require tells_clear_ways(blocked, chart, @sizes.boat_width(), @berths)
+
+  claim result.is_empty() == @is_open_on(chart)
+
+  // A berth that has no clear way out today only needs some way out, which takes another search.
+  width = @sizes.boat_width()
+  hemmed_in = @berths.filter(berth => berth.is_within(@blocked_today))
+  lost = lost_cells(chart, width, hemmed_in)
+  prove every berth in @berths {
+    berth.is_within(@blocked_today) == not has_clear_way_out(@chart, width, @berths, berth)
+  }
+
+  prove every berth in @berths {
+    berth.is_within(blocked) == not has_clear_way_out(chart, width, @berths, berth)
+  }
+
+  prove every berth in @berths {
+    if berth.is_within(@blocked_today) {
+      berth.is_within(lost) == not has_way_out(chart, width, berth)
+    }
+  } by {
+    prove hemmed_in.has(berth)
+  }
+
+  prove every berth in @berths {
+    if has_clear_way_out(chart, width, @berths, berth) { has_way_out(chart, width, berth) }
+  } by {
+    passage.leaves_past_fewer(chart, width, cells_of_others(@berths, berth), [])
+  }
+
   @berths
-    .filter(berth => berth.is_built_on(chart) or berth.cells.all(cell => lost.has(cell)))
+    .filter(berth => {
+      is_shut_in = if berth.is_within(@blocked_today) {
+        berth.is_within(lost)
+      } else {
+        berth.is_within(blocked)
+      }
+
+      is_shut_in or berth.is_built_on(chart)
+    })
     .map(berth => berth.name)
+}
+
+// One search serves all the berths, though it has a boat keep off its own berth too. That loses no
+// way out, since the boat may as well start from the last position where it's over that berth.
+fn blocked_cells(chart: Chart, width: passage.Width, berths: [Berth]) -> Set<Cell> {
+  claim tells_clear_ways(result, chart, width, berths)
+
+  moored = berths.flat_map(berth => berth.cells)
+  prove every berth in berths {
+    has_clear_way_out(chart, width, berths, berth)
+      == any cell in berth.cells { passage.has_way_out(chart, width, moored, cell) }
+  } by {
+    passage.leaves_past_fewer(chart, width, moored, cells_of_others(berths, berth))
+    passage.leaves_own_behind(chart, width, moored, cells_of_others(berths, berth), berth.cells)
+  }
+
+  passage.cut_off(chart, width, moored, moored)
+}
+
+// Returns the berths' cells that have no way out at all.
+fn lost_cells(chart: Chart, width: passage.Width, berths: [Berth]) -> Set<Cell> {
+  claim every berth in berths {
+    berth.is_within(result) == not has_way_out(chart, width, berth)
+  }
+
+  passage.cut_off(chart, width, [], berths.flat_map(berth => berth.cells))
 }

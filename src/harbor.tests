@@ -3,14 +3,23 @@ import ./harbor_file
 import ./model
 import ./sketches { sketch }
 
-test "a berth is open if boats can reach one end of it, and nothing is built on it" {
-  drawn = sketch(["#A#", ".A.", "..."])
-  sizes = Sizes { cell: 1, depth: 4, limit: 0.1, passage: 2 }
+fn harbor_of(rows: [Str], passage: Length) -> Harbor {
+  drawn = sketch(rows)
   swell = Sea { name: "swell", period: 9.0, comes_from: 0.0, height: 1 }
-  harbor = Harbor.new(sizes, [swell], drawn.chart, drawn.berths)
+  Harbor.new(Sizes { cell: 1, depth: 4, limit: 0.1, passage }, [swell], drawn.chart, drawn.berths)
+}
+
+test "a berth is open if boats can reach one end of it, and nothing is built on it" {
+  harbor = harbor_of(["#A#", ".A.", "..."], passage: 2)
   expect harbor.berths_cut_off(sketch(["###", "...", "..."]).chart) == ["A"]
   expect harbor.berths_cut_off(sketch(["#.#", "...", ".#."]).chart) == ["A"]
   expect harbor.berths_cut_off(sketch(["#.#", "...", "#.."]).chart).is_empty()
+}
+
+test "a boat may cross its own berth, but not another with the same mark" {
+  harbor = harbor_of(["####", "#A##", "#A.#", "#..#", "#A.#"], passage: 1)
+  expect harbor.berths_cut_off(sketch(["####", "#.##", "#.##", "#..#", "#..#"]).chart).is_empty()
+  expect harbor.berths_cut_off(sketch(["####", "#.##", "#..#", "#..#", "#.##"]).chart) == ["A-1"]
 }
 
 test "any breakwater cuts off the berths that the plain model says" (seed: u32) {

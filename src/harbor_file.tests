@@ -85,7 +85,7 @@ test "a map needs rows and berths" {
 }
 
 test "a passage is rounded up to whole cells, and berths that boats can't reach are refused" {
-  expect parse(cove.replace("passage 4", "passage 8")).harbor.boat_width() == 4
+  expect parse(cove.replace("passage 4", "passage 8")).harbor.sizes.boat_width() == 4
   expect parse(cove.replace("passage 4", "passage 8.001")) fails harbor.Unreachable {
     berths: ["A", "B"],
     ..,

@@ -170,12 +170,140 @@ test "a breakwater is ruled out if the only gap that it leaves is a berth" with 
     """)
 }
 
+test "a boat may start out over its neighbors, and still has a clear way out to lose"
+    with scenarios {
+  bay = """
+    cell 1
+    depth 4
+    shore # reflects 0.5
+    sea wind period 5 from 180 height 0.3
+    limit 0.2
+    passage 3
+    breakwater mole from 3,6 to 8,6 reflects 0.4
+    breakwater stub from 3,6 to 5,6 reflects 0.4
+    map
+    #############
+    #ABC........#
+    #ABC........#
+    #...........#
+    #...........#
+    #...........#
+    ###......DDD#
+    .............
+    """
+  expect_report(bay, """
+    sea   period  from  height  wavelength
+    wind     5 s  180°   0.3 m      27.9 m
+
+    Highest wave in any sea, today
+      0         10
+    0 #############
+    1 #ABC░░░░░░░░#
+    2 #ABC░░░░░░░░#
+    3 #░░░░░░░░░░░#
+    4 #░░░░░░░░░░░#
+    5 #░░░░░░░░░░░#
+    6 ###···░░░DDD#
+    7 ░░░░░░░░░░░░░
+      · to 0.2 m   ░ to 0.4 m   ▒ to 0.6 m   ▓ to 1 m   █ higher
+
+    Calm berths today: 0 of 4, at a limit of 0.2 m
+    berth  highest wave  in sea
+    A           0.338 m  wind    rough
+    B           0.334 m  wind    rough
+    C           0.329 m  wind    rough
+    D           0.229 m  wind    rough
+
+    Candidates, best first: 1 solved, 1 ruled out
+
+    stub from 3,6 to 5,6 reflects 0.4: 0 of 4 calm
+      helps  A  0.338 → 0.242 m
+      helps  B  0.334 → 0.234 m
+      helps  C  0.329 → 0.222 m
+      harms  D  0.229 → 0.264 m
+
+    mole from 3,6 to 8,6 reflects 0.4: ruled out, cuts off A B C
+
+    No breakwater is recommended: no candidate gives more calm berths and leaves all open.
+
+    """)
+}
+
+test "a berth that's rafted behind another only needs some way out" with scenarios {
+  bay = """
+    cell 1
+    depth 4
+    shore # reflects 0.5
+    sea wind period 5 from 180 height 0.3
+    limit 0.1
+    passage 1
+    breakwater stub from 3,6 to 6,6 reflects 0.4
+    breakwater plug from 2,4 to 2,4 reflects 0.4
+    map
+    ###########
+    ##A########
+    ##B########
+    ##B########
+    #.........#
+    #.........#
+    ###.....###
+    ...........
+    """
+  expect_report(bay, """
+    sea   period  from  height  wavelength
+    wind     5 s  180°   0.3 m      27.9 m
+
+    Highest wave in any sea, today
+      0         10
+    0 ###########
+    1 ##A########
+    2 ##B########
+    3 ##B########
+    4 #▒▒▒▒▒▒▓▓▓#
+    5 #▒▒▒▒▒▒▒▓▓#
+    6 ###▒▒▒▒▒###
+    7 ▓▓▓▓▓▓▓▓▓▓▓
+      · to 0.1 m   ░ to 0.2 m   ▒ to 0.3 m   ▓ to 0.5 m   █ higher
+
+    Calm berths today: 0 of 2, at a limit of 0.1 m
+    berth  highest wave  in sea
+    A           0.187 m  wind    rough
+    B           0.191 m  wind    rough
+
+    Candidates, best first: 1 solved, 1 ruled out
+
+    stub from 3,6 to 6,6 reflects 0.4: 2 of 2 calm
+      helps  A  0.187 → 0.047 m  now calm
+      helps  B  0.191 → 0.048 m  now calm
+
+    plug from 2,4 to 2,4 reflects 0.4: ruled out, cuts off A B
+
+    Highest wave in any sea, with stub (●)
+      0         10
+    0 ###########
+    1 ##A########
+    2 ##B########
+    3 ##B########
+    4 #·····░░░░#
+    5 #·····░░░░#
+    6 ###●●●●▒###
+    7 ▓▓▓▓▓▓▓▓▓▓▓
+      · to 0.1 m   ░ to 0.2 m   ▒ to 0.3 m   ▓ to 0.5 m   █ higher
+
+    Recommended: stub from 3,6 to 6,6 reflects 0.4
+    Calm berths: 2 of 2, up from 0
+
+    """)
+}
+
 const klippviken: [u8] = embed "../examples/klippviken.harbor"
 
 test "the example gives the advice that the README shows" with scenarios {
   set_time_limit(120s)
   with_harbor(klippviken.utf8_lossy(), () => {
-    expect run_command("harbor").stdout.ends_with("""
+    printed = run_command("harbor").stdout
+    expect printed.contains("157 solved, 107 ruled out")
+    expect printed.ends_with("""
       Recommended: arm-54 from 26,19 to 33,12 reflects 0.4
       Calm berths: 7 of 11, up from 3
       Still rough: E J K L

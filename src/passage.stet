@@ -3,7 +3,7 @@
 // A boat needs a square of water, `width` cells on a side. Its position is that square's northwest
 // cell, and it moves one cell north, east, south or west at a time.
 import ./chart { Chart }
-import ./grid { Area, Cell }
+import ./grid { Area, Cell, Grid }
 
 part proofs/passage
 
@@ -73,23 +73,28 @@ pub spec fn has_way_out(chart: Chart, width: Int, moored: [Cell], cell: Cell) ->
   }
 }
 
-// Returns those of the cells that are cut off from open water.
-pub fn cut_off(chart: Chart, width: Width, cells: [Cell]) -> Set<Cell> {
+// Returns those of the cells that are cut off from open water, for a boat that may not run onto
+// the moored ones.
+pub fn cut_off(chart: Chart, width: Width, moored: [Cell], cells: [Cell]) -> Set<Cell> {
+  require every cell in moored { chart.area().has(cell) }
   require every cell in cells { chart.area().has(cell) }
 
-  claim every cell in cells { result.has(cell) == not has_way_out(chart, width, [], cell) }
+  claim every cell in cells {
+    result.has(cell) == not has_way_out(chart, width, moored, cell)
+  }
 
-  positions = reachable_positions(chart, width)
+  if cells.is_empty() { return Set() }
+  positions = reachable_positions(chart, width, moored)
   var found = Set<Cell>()
   for index, cell in cells {
     invariant every done in cells[..index] {
-      found.has(done) or has_way_out(chart, width, [], done)
+      found.has(done) or has_way_out(chart, width, moored, done)
     }
 
-    invariant every lost in found { not has_way_out(chart, width, [], lost) }
+    invariant every lost in found { not has_way_out(chart, width, moored, lost) }
 
     // A boat that lies over a cell can't leave without the rim of its square passing over it.
-    proof leaves_by_rim(chart, width, cell)
+    proof leaves_by_rim(chart, width, moored, cell)
     if not is_under_any_rim(cell, width, positions) { found.add(cell) }
   }
 
@@ -113,45 +118,90 @@ fn boat_fits(chart: Chart, width: Width, position: Cell, afloat: Set<Cell>) -> B
   square = Area.square(position, width)
   for heading in grid.sides {
     if afloat.has(position.moved(heading, -1)) {
-      return square.edge(heading).all(cell => chart.is_water(cell))
+      return square.edge(heading).overlap(chart.area()).all(cell => chart.is_water(cell))
     }
   }
 
   square.all(cell => chart.is_water(cell))
 }
 
+fn marked(map: Area, cells: [Cell]) -> Grid<Bool> {
+  require every cell in cells { map.has(cell) }
+
+  claim result.area == map
+  claim every cell: Cell {
+    if map.has(cell) { result.at(cell) == cells.has(cell) }
+  }
+
+  listed = Set.of(cells)
+  Grid.new(map, cell => listed.has(cell))
+}
+
+// Returns the positions, other than the known ones, from which the step to this one is clear. A
+// step only takes in the cells along its leading edge.
+fn clear_approaches(
+  width: Width,
+  position: Cell,
+  is_moored: Grid<Bool>,
+  known: Set<Cell>,
+) -> List<Cell> {
+  claim every before: Cell {
+    result.has(before)
+      == (are_adjacent(before, position) and not known.has(before) and every cell: Cell {
+        if is_moored.area.has(cell) and is_moored.at(cell) and covers(position, width, cell) {
+          covers(before, width, cell)
+        }
+      })
+  }
+
+  square = Area.square(position, width)
+  var found = List<Cell>()
+  for heading in grid.sides {
+    before = position.moved(heading, -1)
+    if known.has(before) { continue }
+    if square.edge(heading).overlap(is_moored.area).all(cell => not is_moored.at(cell)) {
+      found.push(before)
+    }
+  }
+
+  found
+}
+
 // Floods inward from just beyond the map, and returns every position from which a boat can leave.
-fn reachable_positions(chart: Chart, width: Width) -> Set<Cell> {
+fn reachable_positions(chart: Chart, width: Width, moored: [Cell]) -> Set<Cell> {
+  require every cell in moored { chart.area().has(cell) }
+
   claim every position: Cell {
     result.has(position)
-      == (is_in_range(chart.area(), width, position) and can_leave(chart, width, [], position))
+      == (is_in_range(chart.area(), width, position) and can_leave(chart, width, moored, position))
   }
 
   range = chart.area().grown(width)
+  is_moored = marked(chart.area(), moored)
   var reached = Set<Cell>(), waiting = positions_beyond(chart.area(), width)
-  proof open_water_can_leave(chart, width)
+  proof open_water_can_leave(chart, width, moored)
   while waiting.pop() is some(position) {
-    invariant every done in reached { range.has(done) and can_leave(chart, width, [], done) }
+    invariant every done in reached { range.has(done) and can_leave(chart, width, moored, done) }
     invariant every next in waiting {
-      if is_afloat(chart, width, next) { can_leave(chart, width, [], next) }
+      if is_afloat(chart, width, next) { can_leave(chart, width, moored, next) }
     }
 
-    invariant misses_nothing(chart, width, reached, waiting)
+    invariant misses_nothing(chart, width, moored, reached, waiting)
 
     if reached.has(position) or not range.has(position) { continue }
     if not boat_fits(chart, width, position, reached) { continue }
     reached.add(position)
-    proof neighbors_can_leave(chart, width, position)
-    waiting.extend(position.neighbors())
+    proof neighbors_can_leave(chart, width, moored, position)
+    waiting.extend(clear_approaches(width, position, is_moored, reached))
   }
 
   prove every start: Cell, route: Route {
     if is_in_range(chart.area(), width, start)
-        and leads_out(chart, width, [], start, route.positions) {
+        and leads_out(chart, width, moored, start, route.positions) {
       reached.has(start)
     }
   } by {
-    route_is_found(chart, width, reached, start, route.positions)
+    route_is_found(chart, width, moored, reached, start, route.positions)
   }
 
   reached

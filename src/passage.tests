@@ -4,7 +4,7 @@ import ./sketches { sketch }
 fn stranded(width: Width, rows: [Str]) -> Text {
   harbor = sketch(rows)
   harbor.berths
-    .filter(berth => not cut_off(harbor.chart, width, berth.cells).is_empty())
+    .filter(berth => not cut_off(harbor.chart, width, [], berth.cells).is_empty())
     .map(berth => berth.name)
     .join("")
 }
