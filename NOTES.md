@@ -1,19 +1,7 @@
 # Notes
 
 ## Open questions
-- **Are 10 cells to a wavelength enough?** For now they are, but near that floor a berth can be calm
-  only because the grid is coarse, as the example's berth A is (see README.md). The alternatives are
-  a higher floor, which means drawing larger maps, or a warning for berths near the limit.
-- **May a breakwater spoil one calm berth to calm two others?** For now it may. "The most berths"
-  is the number that are calm once it's built, and the report names each berth that is lost.
-- **How narrow a gap cuts a berth off?** The spec doesn't say, and the calmest harbor is one that
-  is all but closed. So the keeper has to state the width that boats need, as `passage`.
-- **Who proposes the candidates?** Both: the keeper may name some, and may ask for a search. An
-  arm that would cut a berth off is ruled out, and no shorter one is tried in its place.
-- **What lies beyond the map?** Open sea on every side, since the harbor is on an island. Land that
-  isn't drawn neither shelters nor reflects. A creek that runs off the map counts as a way out, so a
-  dam across the real entrance can then be recommended. The alternative is for the keeper to say
-  which edges are open.
+None.
 
 ## Rules that must always hold
 1. A berth is called calm only if it meets my limit in every sea that I listed.
@@ -26,11 +14,18 @@
    strongly as I said.
 7. If a boat can leave its berth today without running onto another berth, it still can once I've
    built what I'm told to.
+8. Every berth that following the advice leaves calm, but above four fifths of my limit, is named
+   as close, and no other is.
 
 ## Other rules
 - Lengths have up to three decimals and run from 0.001 m to 100 km. Periods run from 0.1 to 3600 s.
 - Heights are rounded up to the millimeter before they're judged. A wave at the limit is calm.
   On a map with no land, the solver's last digits can round a sea at the limit up to rough.
+- A calm berth is close if its highest wave, as printed, is more than four fifths of the limit.
+  Exactly four fifths isn't close. Today's table says `calm, but close` for it.
+- The report's last line names the berths that are close with the recommended breakwater built, or
+  today if there's none, whatever `--show` maps. It's left out if no berth is close.
+- A close berth is still calm, in the counts, the ranking, the maps and the candidates' tables.
 - A boat needs a square of water as wide as the passage, rounded up to whole cells, and the square
   doesn't turn. So a diagonal channel has to be about 1.4 times as wide.
 - A berth is cut off if that square can reach none of its cells, or if any of them is built on.
@@ -43,8 +38,10 @@
 - Candidates are tried one at a time, never together. Each is one cell thick, and lets no wave through.
 - A slanting breakwater takes the cell nearest to its line at each step, and a tie goes east or south.
 - A named breakwater has to lie on the map and cover some water. Land that it crosses stays as it is.
+- An arm that would cut a berth off is ruled out, and no shorter one is tried in its place.
 - An arm stops early at land or at the map's edge. Names that start with `arm-` are kept for arms.
 - An arm that several searches propose with the same reflection is tried once.
+- A breakwater may spoil one calm berth to calm two. What counts is how many end up calm.
 - Of candidates with as many calm berths, the one that spoils the fewest wins, then the one whose
   roughest berth is calmest, and then the first, with named ones ahead of arms.
 - A berth is listed as helped or harmed if it crosses the limit, or its highest wave changes by a
