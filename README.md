@@ -13,6 +13,12 @@ helps or harms, a map with the best candidate in place, and its advice:
     Recommended: arm-54 from 26,19 to 33,12 reflects 0.4
     Calm berths: 7 of 11, up from 3
     Still rough: E J K L
+    Close to the limit: C D H
+
+A calm berth is *close* if its highest wave is more than four fifths of the limit. It still counts
+as calm, but may turn out rough on a finer map. Today's table says `calm, but close`, and the last
+line names those that are close once you've followed the advice. This is a rule of thumb, and no
+bound on the error: a berth that isn't close can turn out rough too.
 
 | Option | |
 |-|-|
@@ -100,6 +106,8 @@ Proved:
   berths than today, and as many as any that was tried. If none is recommended, none of them gives
   more than today.
 - A berth that goes from calm to rough has a row in that candidate's table, naming it as harmed.
+- The berths that are picked to be named as close are exactly those that are calm, but above four
+  fifths of the limit, with the recommended breakwater built, or today if there's none.
 - No harbor is accepted with fewer than 10 cells to a wavelength, and no other is refused for short
   waves. The cell size that's asked for is the largest, to the millimeter, that suits every sea.
 - Each arm takes its length and its reflection from the same search. Where it starts, and where that
@@ -115,6 +123,7 @@ Only tested:
 - Reading the file, including which cells are land and which make up each berth.
 - Which arms a search proposes, against a plain search on random maps.
 - Adding up the calm berths, breaking ties, naming the berths that are cut off, choosing which
-  candidates to list and to map, and all the printed maps and text. Whole reports on random small
-  harbors are compared with those of a plain model, src/model.tests, which uses the same solver.
+  candidates to list and to map, and all the printed maps and text, including the order of the close
+  berths and their mark in today's table. Whole reports on random small harbors are compared with
+  those of a plain model, src/model.tests, which uses the same solver.
 - The refusals' wording, the exit codes, and that a wide passage doesn't stall a run.

@@ -12,9 +12,9 @@ fn refusal(message: Str) -> CommandResult {
   CommandResult { exit_code: 1, stderr: "calm-berths: {message}\n" }
 }
 
-fn expect_report(text: Str, stdout: Str) {
+fn expect_report(text: Str, stdout: Str, options: Str = "") {
   with_harbor(text, () => {
-    expect run_command("harbor") == CommandResult { exit_code: 0, stdout }
+    expect run_command("harbor {options}") == CommandResult { exit_code: 0, stdout }
   })
 }
 
@@ -296,6 +296,236 @@ test "a berth that's rafted behind another only needs some way out" with scenari
     """)
 }
 
+test "a berth that the recommended breakwater only just calms is named as close" with scenarios {
+  bay = """
+    cell 1
+    depth 4
+    shore # reflects 0.5
+    sea wind period 5 from 180 height 0.3
+    limit 0.23
+    passage 2
+    breakwater mole from 4,5 to 8,5 reflects 0.4
+    breakwater stub from 4,5 to 6,5 reflects 0.4
+    breakwater longer from 4,5 to 7,5 reflects 0.4
+    map
+    ############
+    #.A........#
+    #..........#
+    #..........#
+    #..........#
+    ####.....BB#
+    ............
+    """
+  expect_report(bay, """
+    sea   period  from  height  wavelength
+    wind     5 s  180°   0.3 m      27.9 m
+
+    Highest wave in any sea, today
+      0         10
+    0 ############
+    1 #░A░░░░░░░░#
+    2 #░░░░░░░░░░#
+    3 #░░░░░░░░░░#
+    4 #░░░··░░░░░#
+    5 ####··░░░BB#
+    6 ░░░░░░░░░░░░
+      · to 0.23 m   ░ to 0.46 m   ▒ to 0.69 m   ▓ to 1.15 m   █ higher
+
+    Calm berths today: 0 of 2, at a limit of 0.23 m
+    berth  highest wave  in sea
+    A           0.314 m  wind    rough
+    B           0.261 m  wind    rough
+
+    Candidates, best first: 1 solved, 2 ruled out
+
+    stub from 4,5 to 6,5 reflects 0.4: 1 of 2 calm
+      helps  A  0.314 → 0.187 m  now calm
+
+    mole from 4,5 to 8,5 reflects 0.4: ruled out, cuts off A
+
+    longer from 4,5 to 7,5 reflects 0.4: ruled out, cuts off A
+
+    Highest wave in any sea, with stub (●)
+      0         10
+    0 ############
+    1 #·A········#
+    2 #··········#
+    3 #··········#
+    4 #········░░#
+    5 ####●●●░░BB#
+    6 ░░░░░░░░░░░░
+      · to 0.23 m   ░ to 0.46 m   ▒ to 0.69 m   ▓ to 1.15 m   █ higher
+
+    Recommended: stub from 4,5 to 6,5 reflects 0.4
+    Calm berths: 1 of 2, up from 0
+    Still rough: B
+    Close to the limit: A
+
+    """)
+}
+
+test "a berth is close at the limit, and not at exactly four fifths of it" with scenarios {
+  bay = """
+    cell 1
+    depth 4
+    shore # reflects 0.5
+    sea wind period 5 from 180 height 0.3
+    limit 0.285
+    passage 1
+    map
+    ############
+    #..........#
+    #..........#
+    #.........C#
+    #.D..A.....#
+    ####..B....#
+    ............
+    """
+  expect_report(bay, """
+    sea   period  from  height  wavelength
+    wind     5 s  180°   0.3 m      27.9 m
+
+    Highest wave in any sea, today
+      0         10
+    0 ############
+    1 #░░░░░░░░░░#
+    2 #░░░···░░░░#
+    3 #░░·······C#
+    4 #░D··A·····#
+    5 ####··B····#
+    6 ░░░░·······░
+      · to 0.285 m   ░ to 0.57 m   ▒ to 0.855 m   ▓ to 1.425 m   █ higher
+
+    Calm berths today: 3 of 4, at a limit of 0.285 m
+    berth  highest wave  in sea
+    A           0.228 m  wind    calm
+    B           0.234 m  wind    calm, but close
+    C           0.285 m  wind    calm, but close
+    D           0.287 m  wind    rough
+
+    There are no candidates to try. Add a `breakwater` or a `search` line.
+
+    No breakwater is recommended: no candidate gives more calm berths and leaves all open.
+    Close to the limit: B C
+
+    """)
+}
+
+test "the close berths are the recommended candidate's, whichever is shown" with scenarios {
+  bay = """
+    cell 1
+    depth 4
+    shore # reflects 0.5
+    sea wind period 5 from 180 height 0.3
+    limit 0.3
+    passage 2
+    breakwater mole from 4,5 to 8,5 reflects 0.4
+    breakwater stub from 4,5 to 6,5 reflects 0.4
+    map
+    ############
+    #.A........#
+    #..........#
+    #..........#
+    #..........#
+    ####.....BB#
+    ............
+    """
+  expect_report(
+    bay,
+    """
+      sea   period  from  height  wavelength
+      wind     5 s  180°   0.3 m      27.9 m
+
+      Highest wave in any sea, today
+        0         10
+      0 ############
+      1 #░A░····░░░#
+      2 #░░·······░#
+      3 #░·········#
+      4 #░·········#
+      5 ####·····BB#
+      6 ░░░░········
+        · to 0.3 m   ░ to 0.6 m   ▒ to 0.9 m   ▓ to 1.5 m   █ higher
+
+      Calm berths today: 1 of 2, at a limit of 0.3 m
+      berth  highest wave  in sea
+      A           0.314 m  wind    rough
+      B           0.261 m  wind    calm, but close
+
+      Candidates, best first: 1 solved, 1 ruled out
+
+      stub from 4,5 to 6,5 reflects 0.4: 2 of 2 calm
+        helps  A  0.314 → 0.187 m  now calm
+
+      mole from 4,5 to 8,5 reflects 0.4: ruled out, cuts off A
+
+      Highest wave in any sea, with mole (●), which is ruled out
+        0         10
+      0 ############
+      1 #·A········#
+      2 #··········#
+      3 #··········#
+      4 #··········#
+      5 ####●●●●●BB#
+      6 ░░░░░░░░░░░░
+        · to 0.3 m   ░ to 0.6 m   ▒ to 0.9 m   ▓ to 1.5 m   █ higher
+
+      Recommended: stub from 4,5 to 6,5 reflects 0.4
+      Calm berths: 2 of 2, up from 1
+      Close to the limit: B
+
+      """,
+    "--show mole",
+  )
+}
+
+test "close berths are named even if no breakwater is needed" with scenarios {
+  bay = """
+    cell 1
+    depth 4
+    shore # reflects 0.5
+    sea wind period 5 from 180 height 0.3
+    limit 0.2
+    passage 1
+    map
+    ###########
+    ##A########
+    ##B########
+    ##B########
+    #.........#
+    #.........#
+    ###.....###
+    ...........
+    """
+  expect_report(bay, """
+    sea   period  from  height  wavelength
+    wind     5 s  180°   0.3 m      27.9 m
+
+    Highest wave in any sea, today
+      0         10
+    0 ###########
+    1 ##A########
+    2 ##B########
+    3 ##B########
+    4 #░░░░░░░░░#
+    5 #░░░░░░░░░#
+    6 ###░░░░░###
+    7 ░░░░░░░░░░░
+      · to 0.2 m   ░ to 0.4 m   ▒ to 0.6 m   ▓ to 1 m   █ higher
+
+    Calm berths today: 2 of 2, at a limit of 0.2 m
+    berth  highest wave  in sea
+    A           0.187 m  wind    calm, but close
+    B           0.191 m  wind    calm, but close
+
+    There are no candidates to try. Add a `breakwater` or a `search` line.
+
+    No breakwater is needed: every berth is calm today.
+    Close to the limit: A B
+
+    """)
+}
+
 const klippviken: [u8] = embed "../examples/klippviken.harbor"
 
 test "the example gives the advice that the README shows" with scenarios {
@@ -307,6 +537,7 @@ test "the example gives the advice that the README shows" with scenarios {
       Recommended: arm-54 from 26,19 to 33,12 reflects 0.4
       Calm berths: 7 of 11, up from 3
       Still rough: E J K L
+      Close to the limit: C D H
 
       """)
   })
@@ -358,6 +589,8 @@ test "the model's harbors lead to every kind of finding" with scenarios {
       "No breakwater is recommended",
       "Still rough",
       "No longer calm",
+      "calm, but close",
+      "Close to the limit",
     ] {
       expect printed.contains(finding)
     }

@@ -242,6 +242,16 @@ fn Site.left_rough(self, today: [Meters], built: [Meters], was_calm: Bool) -> Li
   rough
 }
 
+// Names the berths that are calm by less than a fifth of the limit.
+fn Site.close_berths(self, waves: [Meters]) -> List<Char> {
+  var close = List<Char>()
+  for index, berth in @berths() {
+    if 0 <= (@limit - waves[index]) * 5 < @limit { close.push(berth) }
+  }
+
+  close
+}
+
 // The lines that the keeper should read, in the form that `gist` gives.
 pub fn Site.report(self) -> List<Text> {
   today = @waves_at_berths(none)
@@ -249,7 +259,9 @@ pub fn Site.report(self) -> List<Text> {
   var lines = @map_rows(none)
   lines.push("Calm berths today: {calm} of {total}, at a limit of {units.show(@limit)}")
   for index, berth in @berths() {
-    lines.push("{berth} {today[index]} m {if today[index] <= @limit { "calm" } else { "rough" }}")
+    verdict = if today[index] <= @limit { "calm" } else { "rough" }
+    warning = if @close_berths(today).has(berth) { ", but close" } else { "" }
+    lines.push("{berth} {today[index]} m {verdict}{warning}")
   }
 
   closed = @walls.filter(wall => not @cut_off(wall).is_empty())
@@ -280,7 +292,9 @@ pub fn Site.report(self) -> List<Text> {
     lines.push("{wall.title()}: ruled out, cuts off {names(@cut_off(wall))}")
   }
 
+  var close = @close_berths(today)
   if ranked.first() is some((best, waves)) and @calm_count(waves) > calm {
+    close = @close_berths(waves)
     lines.append(@map_rows(best))
     lines.push("Recommended: {best.title()}")
     lines.push("Calm berths: {@calm_count(waves)} of {total}, up from {calm}")
@@ -296,6 +310,7 @@ pub fn Site.report(self) -> List<Text> {
     )
   }
 
+  if not close.is_empty() { lines.push("Close to the limit: {names(close)}") }
   lines
 }
 

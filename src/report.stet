@@ -39,7 +39,14 @@ pub fn maps(when: Str, harbor: Harbor, chart: Chart, patterns: [Pattern], each_s
 pub fn berths_today(harbor: Harbor, today: [Condition]) -> Text {
   var rows: List<List<Text>> = [["berth", "highest wave", "in sea", ""]]
   for index, condition in today {
-    verdict = if condition.is_calm { "calm" } else { "rough" }
+    verdict = if condition.is_close(harbor.sizes.limit) {
+      "calm, but close"
+    } else if condition.is_calm {
+      "calm"
+    } else {
+      "rough"
+    }
+
     rows.push([harbor.berths[index].name, "{condition.height} m", condition.sea, verdict])
   }
 
@@ -132,6 +139,33 @@ fn title(candidate: Breakwater) -> Text {
 }
 
 pub fn advice(harbor: Harbor, today: [Condition], recommended: Trial?) -> Text {
+  close = close_calls(harbor, today, recommended)
+  warning = if close.is_empty() { "" } else { "Close to the limit: {close.join(" ")}\n" }
+  recommendation(harbor, today, recommended) + warning
+}
+
+// Names the berths that are close to the limit once the keeper has followed the advice.
+fn close_calls(harbor: Harbor, today: [Condition], recommended: Trial?) -> List<Text> {
+  spec outcome = if recommended is some(best) { best.berths[..] } else { today }
+  claim every name: Text {
+    result.has(name) == any index, berth in harbor.berths {
+      berth.name == name
+        and index < outcome.size
+        and outcome[index].is_calm
+        and 5 * outcome[index].height.units > 4 * harbor.sizes.limit.units
+    }
+  }
+
+  advised = if recommended is some(best) { best.berths[..] } else { today }
+  var names = List<Text>()
+  for index, berth in harbor.berths {
+    if advised[index].is_close(harbor.sizes.limit) { names.push(berth.name) }
+  }
+
+  names
+}
+
+fn recommendation(harbor: Harbor, today: [Condition], recommended: Trial?) -> Text {
   calm_today = calm_count(today)
   if calm_today == today.size {
     return "No breakwater is needed: every berth is calm today.\n"

@@ -24,6 +24,7 @@ test "a berth that loses its calm is named, however small the change" {
     Recommended: mole from 6,5 to 10,5 reflects 0.3
     Calm berths: 2 of 3, up from 1
     No longer calm: A
+    Close to the limit: C
 
     """
 }
@@ -50,7 +51,7 @@ test "each berth's row has its own name, wave, sea and verdict" {
   expect berths_today(harbor_file.parse(cove).harbor, today) == """
     Calm berths today: 1 of 3, at a limit of 0.2 m
     berth  highest wave  in sea
-    A           0.200 m  wind    calm
+    A           0.200 m  wind    calm, but close
     B           0.201 m  ferry   rough
     C           1.500 m  wind    rough
 
@@ -65,7 +66,15 @@ test "the advice only says that every berth is calm if none is rough" {
     "No breakwater is needed: every berth is calm today.\n"
   }
 
-  expect advice(harbor_file.parse(cove).harbor, conditions(heights), none) == expected
+  close = [0, 1, 2].filter(index => heights[index] == 0.2).map(index => "ABC"[index..index + 1])
+  warning = if close.is_empty() { "" } else { "Close to the limit: {close.join(" ")}\n" }
+  expect advice(harbor_file.parse(cove).harbor, conditions(heights), none) == expected + warning
+}
+
+test "a berth is close from a millimeter over four fifths of the limit, once the advice is built" {
+  (_, advised) = wording([0.19, 0.3, 0.1], [0.16, 0.161, 0.2])
+  expect advised.ends_with("up from 2\nClose to the limit: B C\n")
+  expect wording([0.19, 0.3, 0.1], [0.16, 0.1, 0.1]).1.ends_with("up from 2\n")
 }
 
 // Keeps each map's heading, and its row 2, which is all water between the cove's walls.

@@ -13,6 +13,9 @@ pub data Pattern { sea: Sea, heights: Grid<Meters> }
 // A berth's highest wave in any sea, and the sea that brings it.
 pub data Condition { height: Meters, sea: Text, is_calm: Bool }
 
+// A berth that's this near the limit may turn out rough on a finer map.
+pub fn Condition.is_close(self, limit: Length) -> Bool { @is_calm and @height * 5 > limit * 4 }
+
 // The pattern is the one that its sea would get on this chart, if that sea were solved by itself.
 spec fn Pattern.is_solved_on(self, chart: Chart, sizes: Sizes) -> Bool {
   radians_per_cell = sea.wavenumber(@sea.period, sizes.depth) * units.to_float(sizes.cell)
