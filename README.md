@@ -72,13 +72,30 @@ It solves the Helmholtz equation for regular waves in water of one depth, with n
 breaking or overtopping, so it overstates sharp resonances. Real seas mix periods and directions:
 list a few near each one that matters. Everything beyond the map is open sea, so draw any land that
 shelters the harbor or hems in its entrance. Water that reaches any edge counts as a way out, so
-close off a creek that boats can't leave by.
+close off a creek that boats can't leave by, or a dam across the real entrance may be recommended.
+Draw a shore that reflects 0 across it, which stops boats and absorbs the waves that run up it:
+
+    shore ~ reflects 0
+    map
+    ########~~####
+    ########..####
+    #A...........#
+    #............#
+    #B...........#
+    ######.......#
+    ..............
 
 A wavelength needs at least 10 cells, and shorter waves are refused. More is better: around a round
 island, the heights that were sampled are off by up to 15% of the arriving wave's at 12 cells, and
-6% at 36. That can change a verdict. The example has 11 cells to its shortest waves, and its berth A
-is calm at 0.133 m, but rough at 0.167 m if each cell is redrawn as 4 by 4. So check the advice on a
-finer map before you build.
+6% at 36. That can change a verdict. The example's harbor was solved in 96 seas, and again with
+cells a quarter the size and the same shores. Of 342 calm verdicts, 50 turned rough, some of them at
+19 cells to a wavelength. All but two of those had been close.
+
+So check the advice on a finer map before you build, and redraw slanting shores smoothly on it.
+Redrawing each cell as 4 by 4 turns them into square steps, which make a longer shore. The example
+has 11 cells to its shortest waves, and its berth A is calm at 0.133 m. It's rough at 0.167 m if
+each cell is redrawn that way, but most of that rise comes from the steps. With the shores' lengths
+kept, it's 0.146 m, and still calm.
 
 One period takes 0.05 to 0.2 s on a map of 200 by 100 cells, and 12 to 25 s and 1.2 GB on one of 800
 by 800. Each candidate costs that again, and they're solved on all cores at once.

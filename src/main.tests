@@ -526,6 +526,32 @@ test "close berths are named even if no breakwater is needed" with scenarios {
     """)
 }
 
+test "a creek is a way out, until it's closed off as the README shows" with scenarios {
+  closed = """
+    cell 2
+    depth 4
+    limit 0.2
+    passage 4
+    shore # reflects 0.9
+    shore ~ reflects 0
+    sea wind period 4.5 from 160 height 0.4
+    breakwater dam from 6,5 to 12,5 reflects 0.3
+    map
+    ########~~####
+    ########..####
+    #A...........#
+    #............#
+    #B...........#
+    ######.......#
+    ..............
+    """
+  with_harbor(closed, () => {
+    expect run_command("harbor").stdout.contains(": ruled out, cuts off A B\n")
+    scenarios.write_file("harbor", closed.replace("~~", ".."))
+    expect run_command("harbor").stdout.contains("Recommended: dam ")
+  })
+}
+
 const klippviken: [u8] = embed "../examples/klippviken.harbor"
 
 test "the example gives the advice that the README shows" with scenarios {
