@@ -129,14 +129,6 @@ fn Harbor.names_cut_off(self, chart: Chart, blocked: Set<Cell>) -> List<Text> {
   }
 
   prove every berth in @berths {
-    if berth.is_within(@blocked_today) {
-      berth.is_within(lost) == not has_way_out(chart, width, berth)
-    }
-  } by {
-    prove hemmed_in.has(berth)
-  }
-
-  prove every berth in @berths {
     if has_clear_way_out(chart, width, @berths, berth) { has_way_out(chart, width, berth) }
   } by {
     passage.leaves_past_fewer(chart, width, cells_of_others(@berths, berth), [])

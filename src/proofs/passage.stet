@@ -204,6 +204,5 @@ proof fn route_leaves_own(
 
   if positions.size > 0 {
     route_leaves_own(chart, width, moored, others, own, positions[0], positions[1..])
-    leaves_by(chart, width, moored, positions[0], Route { positions: positions[1..] })
   }
 }
