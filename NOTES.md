@@ -1,7 +1,10 @@
 # Notes
 
 ## Open questions
-None.
+- **May a boat leave through a neighbor that its square starts out over?** For now it may, since no
+  step takes in a new cell. So if A lies right behind B, within the passage's width, a breakwater
+  that leaves B as the only gap can still be recommended. The alternative is to let the square only
+  back away from the berths that it overlaps, which would rule out more candidates.
 
 ## Rules that must always hold
 1. A berth is called calm only if it meets my limit in every sea that I listed.
