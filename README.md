@@ -66,7 +66,8 @@ A candidate is ruled out if it cuts a berth off. If a boat can leave its berth t
 onto another berth, it has to be left such a clear way out. One that can't, such as a boat that's
 rafted behind another, only has to be left some way out. Berths often lie closer together than the
 passage is wide, so a boat isn't kept off any part of a neighbor that's within that width as it sets
-out. Waves pass through berths.
+out. It may even leave through such a neighbor, so before you build, check that the gap that's left
+isn't such a berth. Waves pass through berths.
 
 ## What the model leaves out
 
