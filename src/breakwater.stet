@@ -1,6 +1,8 @@
 // A straight breakwater, one cell thick.
+import big { Integer }
 import ./chart { Chart, Reflection, Shore }
 import ./grid { Cell }
+import ./units { Extent, Length }
 
 // The keeper's marks are ASCII, so this can't be mistaken for one.
 pub const mark = '●'
@@ -69,3 +71,57 @@ pub fn Breakwater.built_on(self, chart: Chart) -> Chart {
 
   Chart { shores }
 }
+
+// `covered` millimeters, times its slant, are at most `tenths` tenths of a meter. Both sides are
+// squared, since the distance between its ends is a square root.
+spec fn Breakwater.is_within(self, covered: Int, tenths: Int) -> Bool {
+  (east, south) = (@end.column - @start.column, @end.row - @start.row)
+  steps = max(max(east, -east), max(south, -south))
+  tenths >= 0
+    and if steps == 0 {
+      covered <= 100 * tenths
+    } else {
+      covered * covered * (east * east + south * south)
+        <= (100 * tenths * steps) * (100 * tenths * steps)
+    }
+}
+
+// It's the water cells that it covers, times the cell size, times its slant, rounded up.
+pub spec fn Breakwater.measures(self, length: Extent, chart: Chart, cell_size: Length) -> Bool {
+  opaque
+
+  covered = @cells().count(cell => chart.is_water(cell)) * cell_size.units
+  @is_within(covered, length.units) and not @is_within(covered, length.units - 1)
+}
+
+// Finds the length by bisection, in whole numbers. With floats, one that's exactly a tenth could be
+// rounded up to the next, and go over a budget that it meets.
+pub fn Breakwater.length(self, chart: Chart, cell_size: Length) -> Extent {
+  claim @measures(result, chart, cell_size)
+
+  covered = @cells().count(cell => chart.is_water(cell)) * cell_size.units
+  var too_short = -1, enough = (2 * covered).ceil_div(100)  // No slant is as much as 2.
+  while enough - too_short > 1 {
+    invariant -1 <= too_short < enough
+    invariant @is_within(covered, enough) and not @is_within(covered, too_short)
+
+    middle = too_short + (enough - too_short) / 2
+    if @fits(covered, middle) { enough = middle } else { too_short = middle }
+  }
+
+  Extent.units(enough)
+}
+
+fn Breakwater.fits(self, covered: Int, tenths: Int) -> Bool {
+  require covered >= 0, tenths >= 0
+
+  claim result == @is_within(covered, tenths)
+
+  (east, south) = (@end.column - @start.column, @end.row - @start.row)
+  steps = max(east.abs(), south.abs())
+  if steps == 0 { return covered <= 100 * tenths }
+  needed = squared(covered).mul(squared(east).add(squared(south)))
+  needed.compare(squared(100 * tenths).mul(squared(steps))) <= 0
+}
+
+fn squared(number: Int) -> Integer { Integer.from_int(number).mul_int(number) }

@@ -39,3 +39,26 @@ test "a slanting breakwater takes the nearest cells, and a tie goes east or sout
   expect drawn((0, 0), (1, 2)) == "#..../.#.../.#..."
   expect drawn((2, 1), (2, 1)) == "...../..#../....."
 }
+
+const open_sea = Chart { shores: grid.Grid<Shore?>.new(grid.Area.of_size(1, 1), _ => none) }
+
+test "a length is the cells times their size times the slant, rounded up to a tenth" {
+  expect between((3, 6), (5, 6)).length(open_sea, 2) == 6
+  expect between((12, 6), (10, 4)).length(open_sea, 2) == 8.5
+  expect between((9, 7), (13, 4)).length(open_sea, 0.7) == 4.4
+  expect between((2, 2), (2, 2)).length(open_sea, 0.001) == 0.1
+  expect between((2, 2), (2, 2)).length(open_sea, 0.101) == 0.2
+}
+
+test "a length that's exactly a tenth isn't rounded up" {
+  expect between((0, 0), (2, 0)).length(open_sea, 0.1) == 0.3
+  expect between((0, 0), (0, 6)).length(open_sea, 1.1) == 7.7
+  expect between((0, 0), (4, 3)).length(open_sea, 0.08) == 0.5
+  expect between((0, 0), (240, 180)).length(open_sea, 100_000) == 30_125_000
+}
+
+test "land that a breakwater crosses isn't paid for, but sets its slant" {
+  chart = sketch(["#.#", ".#.", "..."]).chart
+  expect between((0, 0), (2, 0)).length(chart, 2) == 2
+  expect between((0, 0), (2, 2)).length(chart, 2) == 2.9
+}

@@ -4,6 +4,9 @@ pub type Meters = Decimal(3)
 // A length that the keeper gives.
 pub type Length = Meters where 0 < it <= 100_000
 
+// The length of a breakwater, which is paid for by the tenth of a meter.
+pub type Extent = Decimal(1) where it >= 0
+
 pub fn to_float(meters: Meters) -> F64 { F64(meters.units) / 1000.0 }
 
 pub fn show(meters: Meters) -> Text { "{meters.text().without_trailing_zeros()} m" }
