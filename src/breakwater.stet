@@ -64,7 +64,7 @@ pub fn Breakwater.built_on(self, chart: Chart) -> Chart {
     }
   }
 
-  var shores = chart.shores
+  var shores = copy chart.shores
   for cell in @cells() {
     if chart.is_water(cell) { shores.set(cell, Shore { mark, reflection: @reflection }) }
   }

@@ -2,25 +2,30 @@ import cli
 import io
 import system
 import ./breakwater { Breakwater }
-import ./harbor
+import ./chart { Chart }
+import ./harbor { Harbor }
 import ./harbor_file { HarborFile }
+import ./plan { Plan }
 import ./report
 import ./sea
 import ./source
 import ./sparse
 import ./study { Study }
 import ./survey
-import ./units
+import ./units { Length }
 
 // Maps the waves in a harbor, and finds the breakwater that would calm the most berths.
 data Options {
   file: cli.File,
-  all: Bool,       // list every arm that a search tries, not just the best
-  each_sea: Bool,  // print a map for each sea, not one for all
-  show: Text?,     // map this candidate, not the recommended one
+  all: Bool,        // list every arm that a search tries, not just the best
+  each_sea: Bool,   // print a map for each sea, not one for all
+  show: Text?,      // map this candidate, not the recommended one
+  budget: Length?,  // plan several breakwaters, up to this length in all
 }
 
-Options is cli.Cli { file as "HARBOR", show as "--show NAME" }
+Options is cli.Cli {
+  file as "HARBOR", show as "--show NAME", budget as "--budget METERS"
+}
 
 const refused: u8 = 1
 const cannot_read: u8 = 2
@@ -44,18 +49,19 @@ fn findings(text: Str, options: Options) -> Text {
       and identical(judged, today)
   }
 
-  claim before report.candidates(site, today, tried, _) {
+  claim before report.candidates(site, today, tried, _, _) {
     last Study.new(studied, judged, _) returned found
       and identical(studied, site)
       and identical(judged, today)
       and identical(found, tried)
   }
 
-  claim before report.advice(site, today, recommended) {
+  claim before report.advice(site, today, recommended, budget) {
     last Study.new(studied, judged, _) returned found
       and identical(studied, site)
       and identical(judged, today)
-      and identical(found.recommended, recommended)
+      and budget == options.budget
+      and if budget is none { plan.is_just(recommended, found.recommended) }
   }
 
   // A map's waves were solved for the land that it shows, with no sea left out.
@@ -73,21 +79,35 @@ fn findings(text: Str, options: Options) -> Text {
     report.seas(site),
     report.maps("today", site, site.chart, patterns, options.each_sea),
     report.berths_today(site, today),
-    report.candidates(site, today, tried, options.all),
+    report.candidates(site, today, tried, options.all, options.budget),
   ]
 
-  // A study keeps no patterns, since it may try thousands of candidates, so this one is solved
-  // again.
-  if (requested else tried.recommended?.breakwater) is some(shown) {
-    built = shown.built_on(site.chart)
+  recommended: Plan? = if options.budget is some(budget) {
+    plans = plan.best_within(site, today, candidates, tried, budget)
+    if not plans.is_empty() { sections.push(report.plans(site, today, plans, budget)) }
+    copy plans.first()
+  } else {
+    tried.recommended.map(trial => Plan.alone(site, candidates, trial))
+  }
+
+  if requested is some(shown) {
     is_ruled_out = tried.rejected.any(rejection => rejection.breakwater == shown)
     warning = if is_ruled_out { ", which is ruled out" } else { "" }
     when = "with {shown.name} ({breakwater.mark}){warning}"
-    sections.push(report.maps(when, site, built, survey.patterns(site, built), options.each_sea))
+    sections.push(maps_of(when, site, shown.built_on(site.chart), options.each_sea))
+  } else if recommended is some(best) {
+    when = "with {best.name()} ({breakwater.mark})"
+    sections.push(maps_of(when, site, plan.built_on(best.parts, site.chart), options.each_sea))
   }
 
-  sections.push(report.advice(site, today, tried.recommended))
+  sections.push(report.advice(site, today, recommended, options.budget))
   sections.join("\n")
+}
+
+// A study keeps no patterns, since it may try thousands of candidates, so this chart is solved
+// again.
+fn maps_of(when: Str, site: Harbor, built: Chart, each_sea: Bool) -> Text {
+  report.maps(when, site, built, survey.patterns(site, built), each_sea)
 }
 
 fn candidate_named(name: Str, candidates: [Breakwater]) -> Breakwater {

@@ -622,3 +622,119 @@ test "the model's harbors lead to every kind of finding" with scenarios {
     }
   })
 }
+
+// Neither of these calms a berth alone. They share a cell, and come to 8.6 m.
+const hook_and_mole = """
+  cell 0.7
+  depth 4
+  limit 0.15
+  passage 1.4
+  shore # reflects 0.9
+  sea wind period 3.5 from 160 height 0.3
+  breakwater hook from 9,7 to 13,4 reflects 0.2
+  breakwater mole from 2,7 to 9,7 reflects 1
+  map
+  #################
+  #A......B....C..#
+  #...............#
+  #...............#
+  #...............#
+  #D..............#
+  #...............#
+  ####...........##
+  .................
+  .................
+  """
+
+test "if no plan within the budget gains, none is listed or mapped" with scenarios {
+  report = """
+    sea   period  from  height  wavelength
+    wind   3.5 s  160°   0.3 m      17.2 m
+
+    Highest wave in any sea, today
+      0         10
+    0 #################
+    1 #A▓▓▓▒▒░B▒▒▓▓C▓▓#
+    2 #▓▓▓▒▒▒░░▒▒▓▓▓▓▓#
+    3 #▓▓▓▒▒░░░░▒▒▓▓▓▓#
+    4 #▓▓▒▒░░░░░▒▒▒▓▓▓#
+    5 #D▓▒░░···░░▒▒▒▓▓#
+    6 #▓▓▒░·····░░░▒▒▒#
+    7 ####·····░░░░░░##
+    8 ▒▒▒▒░░░░░░░░░░░░▒
+    9 ▒▓▓▒▒▒▒▒▒░░░░░░░▒
+      · to 0.15 m   ░ to 0.3 m   ▒ to 0.45 m   ▓ to 0.75 m   █ higher
+
+    Calm berths today: 0 of 4, at a limit of 0.15 m
+    berth  highest wave  in sea
+    A           0.615 m  wind    rough
+    B           0.303 m  wind    rough
+    C           0.627 m  wind    rough
+    D           0.527 m  wind    rough
+
+    Candidates, best first: 2 solved, 0 ruled out
+
+    hook from 9,7 to 13,4 reflects 0.2, 4.4 m: 0 of 4 calm
+      helps  A  0.615 → 0.325 m
+      helps  B  0.303 → 0.218 m
+      helps  C  0.627 → 0.172 m
+      helps  D  0.527 → 0.238 m
+
+    mole from 2,7 to 9,7 reflects 1, 4.2 m: 0 of 4 calm
+      helps  A  0.615 → 0.415 m
+      helps  B  0.303 → 0.192 m
+      helps  D  0.527 → 0.419 m
+      harms  C  0.627 → 0.645 m
+
+    No breakwater is recommended: no plan was found within 8.5 m that gives more calm berths.
+
+    """
+  expect_report(hook_and_mole, report, "--budget 8.5")
+}
+
+test "a budget is written like any other length, or it's a wrong option" with scenarios {
+  with_harbor(cove, () => {
+    for word in [
+      "0", "-1", "0.0001", "1.0000", "100000.001", "1e2", "5m", "5,5", "+5", ".5", "5.", "inf",
+      "0.001", "007", "100000",
+    ] {
+      scenarios.write_file("limited", cove.replace("limit 0.2", "limit {word}"))
+      run = run_command("harbor --budget {word}")
+      if run_command("limited").exit_code == 0 {
+        expect run.exit_code == 0 and word != "0"
+      } else {
+        expect run.exit_code == 2 and run.stdout == "" and run.stderr.contains("--budget")
+      }
+    }
+
+    expect run_command("harbor --budget").exit_code == 2
+  })
+}
+
+test "a candidate that's over budget is listed with its length, but not recommended"
+    with scenarios {
+  mole = "breakwater mole from 6,5 to 10,5 reflects 0.3\n"
+  dam = "breakwater dam from 6,5 to 12,5 reflects 0.3\n"
+  with_harbor(dam + mole + cove, () => {
+    short = run_command("harbor --budget 9.999").stdout
+    expect short.contains("\nmole from 6,5 to 10,5 reflects 0.3, 10.0 m: 2 of 3 calm\n")
+    expect short.contains(
+      "\ndam from 6,5 to 12,5 reflects 0.3, 14.0 m: ruled out, cuts off A B C\n"
+    )
+    expect short.ends_with(": no plan was found within 9.999 m that gives more calm berths.\n")
+
+    enough = run_command("harbor --budget 10").stdout
+    expect enough.contains("\nPlans within 10 m, best first\n\nmole, 10.0 m: 2 of 3 calm\n")
+    expect enough.ends_with("""
+      Recommended: mole from 6,5 to 10,5 reflects 0.3, 10.0 m
+      Length: 10.0 m of 10 m
+      Calm berths: 2 of 3, up from 0
+      Still rough: C
+
+      """)
+
+    scenarios.write_file("harbor", mole + cove.replace("limit 0.2", "limit 5"))
+    expect run_command("harbor --budget 10").stdout
+      .ends_with("\nNo breakwater is needed: every berth is calm today.\n")
+  })
+}

@@ -5,9 +5,10 @@ import ./chart { Chart }
 import ./effect { Effect }
 import ./harbor { Harbor }
 import ./picture
-import ./study { Study, Trial, calm_count }
+import ./plan { Plan, total_length }
+import ./study { Study, calm_count }
 import ./survey { Condition, Pattern }
-import ./units
+import ./units { Length }
 
 pub fn seas(harbor: Harbor) -> Text {
   var rows: List<List<Text>> = [["sea", "period", "from", "height", "wavelength"]]
@@ -58,7 +59,13 @@ pub fn berths_today(harbor: Harbor, today: [Condition]) -> Text {
 // A search may try thousands of arms, so only this many are listed unless all are asked for.
 const listed_arms = 5
 
-pub fn candidates(harbor: Harbor, today: [Condition], tried: Study, lists_all: Bool) -> Text {
+pub fn candidates(
+  harbor: Harbor,
+  today: [Condition],
+  tried: Study,
+  lists_all: Bool,
+  budget: Length? = none,
+) -> Text {
   total = tried.ranked.size + tried.rejected.size
   if total == 0 {
     return "There are no candidates to try. Add a `breakwater` or a `search` line.\n"
@@ -68,14 +75,13 @@ pub fn candidates(harbor: Harbor, today: [Condition], tried: Study, lists_all: B
   for trial in tried.ranked {
     arms_seen += Int(trial.breakwater.is_from_search)
     if trial.breakwater.is_from_search and arms_seen > listed_arms and not lists_all { continue }
-    entries.push(trial_entry(harbor, today, trial))
+    entries.push(entry(title(harbor, trial.breakwater, budget), harbor, today, trial.berths))
   }
 
   for rejection in tried.rejected {
     if rejection.breakwater.is_from_search and not lists_all { continue }
-    entries.push(
-      "{title(rejection.breakwater)}: ruled out, cuts off {rejection.cut_off.join(" ")}\n"
-    )
+    heading = title(harbor, rejection.breakwater, budget)
+    entries.push("{heading}: ruled out, cuts off {rejection.cut_off.join(" ")}\n")
   }
 
   if entries.size < total {
@@ -84,6 +90,13 @@ pub fn candidates(harbor: Harbor, today: [Condition], tried: Study, lists_all: B
 
   "Candidates, best first: {tried.ranked.size} solved, {tried.rejected.size} ruled out\n\n"
     + entries.join("\n")
+}
+
+pub fn plans(harbor: Harbor, today: [Condition], listed: [Plan], budget: Length) -> Text {
+  entries = listed.map(
+    each => entry("{each.name()}, {total_length(each.parts)} m", harbor, today, each.berths)
+  )
+  "Plans within {units.show(budget)}, best first\n\n" + entries.join("\n")
 }
 
 // Berths are listed under these headings, in this order. Unchanged ones are left out.
@@ -110,13 +123,13 @@ spec fn lists_losses(
   }
 }
 
-fn effect_rows(harbor: Harbor, today: [Condition], trial: Trial) -> List<List<Text>> {
-  claim lists_losses(result, harbor, today, trial.berths)
+fn effect_rows(harbor: Harbor, today: [Condition], built: [Condition]) -> List<List<Text>> {
+  claim lists_losses(result, harbor, today, built)
 
   var rows = List<List<Text>>()
   for (effect, verb, note) in headings {
-    for index, after in trial.berths {
-      invariant if effect is :spoiled { lists_losses(rows, harbor, today, trial.berths[..index]) }
+    for index, after in built {
+      invariant if effect is :spoiled { lists_losses(rows, harbor, today, built[..index]) }
 
       before = today[index]
       if Effect.between(before, after, harbor.sizes.limit) != effect { continue }
@@ -127,25 +140,32 @@ fn effect_rows(harbor: Harbor, today: [Condition], trial: Trial) -> List<List<Te
   rows
 }
 
-fn trial_entry(harbor: Harbor, today: [Condition], trial: Trial) -> Text {
-  rows = effect_rows(harbor, today, trial)
-  "{title(trial.breakwater)}: {calm_count(trial.berths)} of {today.size} calm\n"
+fn entry(heading: Str, harbor: Harbor, today: [Condition], built: [Condition]) -> Text {
+  rows = effect_rows(harbor, today, built)
+  "{heading}: {calm_count(built)} of {today.size} calm\n"
     + if rows.is_empty() { "  no berth changes much\n" } else { unicode.format_table(rows, []) }
 }
 
-fn title(candidate: Breakwater) -> Text {
+// A breakwater's length is only given if there's a budget.
+fn title(harbor: Harbor, candidate: Breakwater, budget: Length?) -> Text {
   Breakwater { name, start, end, reflection, .. } = candidate
   "{name} from {start.column},{start.row} to {end.column},{end.row} reflects {reflection}"
+    + if budget is none { "" } else { ", {candidate.length(harbor.chart, harbor.sizes.cell)} m" }
 }
 
-pub fn advice(harbor: Harbor, today: [Condition], recommended: Trial?) -> Text {
+pub fn advice(
+  harbor: Harbor,
+  today: [Condition],
+  recommended: Plan?,
+  budget: Length? = none,
+) -> Text {
   close = close_calls(harbor, today, recommended)
   warning = if close.is_empty() { "" } else { "Close to the limit: {close.join(" ")}\n" }
-  recommendation(harbor, today, recommended) + warning
+  recommendation(harbor, today, recommended, budget) + warning
 }
 
 // Names the berths that are close to the limit once the keeper has followed the advice.
-fn close_calls(harbor: Harbor, today: [Condition], recommended: Trial?) -> List<Text> {
+fn close_calls(harbor: Harbor, today: [Condition], recommended: Plan?) -> List<Text> {
   spec outcome = if recommended is some(best) { best.berths[..] } else { today }
   claim every name: Text {
     result.has(name) == any index, berth in harbor.berths {
@@ -165,17 +185,32 @@ fn close_calls(harbor: Harbor, today: [Condition], recommended: Trial?) -> List<
   names
 }
 
-fn recommendation(harbor: Harbor, today: [Condition], recommended: Trial?) -> Text {
+fn recommendation(harbor: Harbor, today: [Condition], recommended: Plan?, budget: Length?) -> Text {
   calm_today = calm_count(today)
   if calm_today == today.size {
     return "No breakwater is needed: every berth is calm today.\n"
   }
 
-  best = recommended
-    else return "No breakwater is recommended: no candidate gives more calm berths and leaves all open.\n"
+  best = recommended else {
+    reason = if budget is some(meters) {
+      "no plan was found within {units.show(meters)} that gives more calm berths"
+    } else {
+      "no candidate gives more calm berths and leaves all open"
+    }
 
-  var text = "Recommended: {title(best.breakwater)}\n"
-    + "Calm berths: {calm_count(best.berths)} of {today.size}, up from {calm_today}\n"
+    return "No breakwater is recommended: {reason}.\n"
+  }
+
+  var text = ""
+  for part in best.parts {
+    text.add("Recommended: {title(harbor, part.breakwater, budget)}\n")
+  }
+
+  if budget is some(meters) {
+    text.add("Length: {total_length(best.parts)} m of {units.show(meters)}\n")
+  }
+
+  text.add("Calm berths: {calm_count(best.berths)} of {today.size}, up from {calm_today}\n")
   var spoiled = List<Str>(), still_rough = List<Str>()
   for index, berth in harbor.berths {
     if best.berths[index].is_calm { continue }

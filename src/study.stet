@@ -18,6 +18,16 @@ pub data Study {
 
 pub fn calm_count(berths: [Condition]) -> Int { berths.count(berth => berth.is_calm) }
 
+pub fn spoiled_count(today: [Condition], built: [Condition]) -> Int {
+  var spoiled = 0
+  for index, berth in built { spoiled += Int(today[index].is_calm and not berth.is_calm) }
+  spoiled
+}
+
+pub fn highest_wave(berths: [Condition]) -> Meters {
+  berths.map(berth => berth.height).max() else panic("a harbor has a berth")
+}
+
 // With the breakwater built, a boat can get from every berth to open water.
 spec fn leaves_open(harbor: Harbor, breakwater: Breakwater) -> Bool {
   opaque
@@ -121,8 +131,5 @@ fn Trial.new(harbor: Harbor, candidate: Breakwater) -> Trial {
 fn Trial.rank(self, today: [Condition]) -> (Int, Int, Meters) {
   claim result.0 == -calm_count(@berths)
 
-  var spoiled = 0
-  for index, berth in @berths { spoiled += Int(today[index].is_calm and not berth.is_calm) }
-  highest = @berths.map(berth => berth.height).max() else panic("a harbor has a berth")
-  (-calm_count(@berths), spoiled, highest)
+  (-calm_count(@berths), spoiled_count(today, @berths), highest_wave(@berths))
 }

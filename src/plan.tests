@@ -1,0 +1,39 @@
+import ./grid { Cell }
+import ./sketches { conditions }
+
+// A plan of the candidates at these places, each of this length, that leaves these waves.
+fn plan_of(places: [Int], length: Extent, heights: [Meters]) -> Plan {
+  corner = Cell { column: 0, row: 0 }
+  breakwater = Breakwater { name: "wall", start: corner, end: corner, reflection: 0.4 }
+  Plan {
+    parts: places.map(place => Part { place, breakwater, length }),
+    berths: conditions(heights),
+  }
+}
+
+test "plans rank by calm berths, length, spoiled berths, the roughest berth and then order" {
+  today = conditions([0.1, 0.5, 0.5])
+  best_first = [
+    plan_of([9], 9, [0.2, 0.2, 0.2]),
+    plan_of([8], 3.9, [0.9, 0.1, 0.1]),
+    plan_of([7], 4, [0.1, 0.1, 0.8]),
+    plan_of([6], 4, [0.3, 0.1, 0.1]),
+    plan_of([1, 2], 2, [0.4, 0.1, 0.1]),
+    plan_of([1, 10], 2, [0.4, 0.1, 0.1]),
+    plan_of([2], 4, [0.4, 0.1, 0.1]),
+  ]
+  for index in 1..best_first.size {
+    expect best_first[index - 1].rank(today) < best_first[index].rank(today)
+  }
+}
+
+test "a plan is listed only if it gains, and is shorter than the better ones" {
+  ranked = [
+    plan_of([0], 8, [0.1, 0.1, 0.1]),
+    plan_of([1], 9, [0.1, 0.1, 0.1]),
+    plan_of([2], 7.9, [0.1, 0.1, 0.5]),
+    plan_of([3], 7.9, [0.1, 0.1, 0.6]),
+    plan_of([4], 1, [0.5, 0.1, 0.5]),
+  ]
+  expect ever_shorter(ranked, conditions([0.1, 0.5, 0.5])) == [ranked[0], ranked[2]]
+}
