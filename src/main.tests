@@ -738,3 +738,526 @@ test "a candidate that's over budget is listed with its length, but not recommen
       .ends_with("\nNo breakwater is needed: every berth is calm today.\n")
   })
 }
+
+test "crossing breakwaters are each paid for, and may gain only together" with scenarios {
+  report = """
+    sea   period  from  height  wavelength
+    wind   3.5 s  160°   0.3 m      17.2 m
+
+    Highest wave in any sea, today
+      0         10
+    0 #################
+    1 #A▓▓▓▒▒░B▒▒▓▓C▓▓#
+    2 #▓▓▓▒▒▒░░▒▒▓▓▓▓▓#
+    3 #▓▓▓▒▒░░░░▒▒▓▓▓▓#
+    4 #▓▓▒▒░░░░░▒▒▒▓▓▓#
+    5 #D▓▒░░···░░▒▒▒▓▓#
+    6 #▓▓▒░·····░░░▒▒▒#
+    7 ####·····░░░░░░##
+    8 ▒▒▒▒░░░░░░░░░░░░▒
+    9 ▒▓▓▒▒▒▒▒▒░░░░░░░▒
+      · to 0.15 m   ░ to 0.3 m   ▒ to 0.45 m   ▓ to 0.75 m   █ higher
+
+    Calm berths today: 0 of 4, at a limit of 0.15 m
+    berth  highest wave  in sea
+    A           0.615 m  wind    rough
+    B           0.303 m  wind    rough
+    C           0.627 m  wind    rough
+    D           0.527 m  wind    rough
+
+    Candidates, best first: 2 solved, 0 ruled out
+
+    hook from 9,7 to 13,4 reflects 0.2, 4.4 m: 0 of 4 calm
+      helps  A  0.615 → 0.325 m
+      helps  B  0.303 → 0.218 m
+      helps  C  0.627 → 0.172 m
+      helps  D  0.527 → 0.238 m
+
+    mole from 2,7 to 9,7 reflects 1, 4.2 m: 0 of 4 calm
+      helps  A  0.615 → 0.415 m
+      helps  B  0.303 → 0.192 m
+      helps  D  0.527 → 0.419 m
+      harms  C  0.627 → 0.645 m
+
+    Plans within 8.6 m, best first
+
+    hook + mole, 8.6 m: 3 of 4 calm
+      helps  A  0.615 → 0.113 m  now calm
+      helps  B  0.303 → 0.052 m  now calm
+      helps  D  0.527 → 0.115 m  now calm
+      helps  C  0.627 → 0.185 m
+
+    Highest wave in any sea, with hook + mole (●)
+      0         10
+    0 #################
+    1 #A······B···░C░░#
+    2 #···········░░░░#
+    3 #············░░░#
+    4 #············●░░#
+    5 #D··········●░░░#
+    6 #·········●●░░░░#
+    7 ####●●●●●●▒▒░░░##
+    8 ▓▓▓▓▓▓▓▓▓▓▒▒░░░░░
+    9 ▓▓▓▓▓▓▓▓▓▒▒▒░░░░░
+      · to 0.15 m   ░ to 0.3 m   ▒ to 0.45 m   ▓ to 0.75 m   █ higher
+
+    Recommended: hook from 9,7 to 13,4 reflects 0.2, 4.4 m
+    Recommended: mole from 2,7 to 9,7 reflects 1, 4.2 m
+    Length: 8.6 m of 8.6 m
+    Calm berths: 3 of 4, up from 0
+    Still rough: C
+
+    """
+  expect_report(hook_and_mole, report, "--budget 8.6")
+}
+
+const three_walls = """
+  cell 2
+  depth 4
+  limit 0.15
+  passage 4
+  shore # reflects 0.5
+  sea wind period 4.5 from 150 height 0.3
+  breakwater west from 3,6 to 5,6 reflects 0.4
+  breakwater east from 12,6 to 10,4 reflects 0.4
+  breakwater reef from 4,8 to 9,8 reflects 0.4
+  map
+  ###############
+  #.A....B....C.#
+  #.............#
+  #.............#
+  #D...........E#
+  #.............#
+  ###..........##
+  ...............
+  ...............
+  """
+
+test "a plan may use the whole budget, and shorter ones are listed after it" with scenarios {
+  report = """
+    sea   period  from  height  wavelength
+    wind   4.5 s  150°   0.3 m      24.4 m
+
+    Highest wave in any sea, today
+      0         10
+    0 ###############
+    1 #▒A▒░▒▒B▒▒░░C░#
+    2 #▒░░░░▒▒░░░░··#
+    3 #░░░░░░░░░····#
+    4 #D··░░░░░░···E#
+    5 #··░░▒▒▒░░░░░░#
+    6 ###▒▒▒▒▒▒▒▒▒▒##
+    7 ▓▓▓▓▒▒▒▒▒▒▒▒▒▒▒
+    8 ▒▓▓▒▒▒▒▒▒▒▒▒▒▒▒
+      · to 0.15 m   ░ to 0.3 m   ▒ to 0.45 m   ▓ to 0.75 m   █ higher
+
+    Calm berths today: 1 of 5, at a limit of 0.15 m
+    berth  highest wave  in sea
+    A           0.344 m  wind    rough
+    B           0.355 m  wind    rough
+    C           0.174 m  wind    rough
+    D           0.179 m  wind    rough
+    E           0.098 m  wind    calm
+
+    Candidates, best first: 3 solved, 0 ruled out
+
+    reef from 4,8 to 9,8 reflects 0.4, 12.0 m: 3 of 5 calm
+      helps  A  0.344 → 0.150 m  now calm
+      helps  B  0.355 → 0.119 m  now calm
+      helps  D  0.179 → 0.097 m  now calm
+      harms  C  0.174 → 0.192 m
+      harms  E  0.098 → 0.152 m  no longer calm
+
+    east from 12,6 to 10,4 reflects 0.4, 8.5 m: 2 of 5 calm
+      helps  C  0.174 → 0.104 m  now calm
+      helps  A  0.344 → 0.319 m
+      helps  B  0.355 → 0.299 m
+
+    west from 3,6 to 5,6 reflects 0.4, 6.0 m: 2 of 5 calm
+      helps  D  0.179 → 0.139 m  now calm
+      helps  A  0.344 → 0.168 m
+      helps  B  0.355 → 0.324 m
+      helps  E  0.098 → 0.064 m
+      harms  C  0.174 → 0.230 m
+
+    Plans within 26.5 m, best first
+
+    west + east + reef, 26.5 m: 5 of 5 calm
+      helps  A  0.344 → 0.064 m  now calm
+      helps  B  0.355 → 0.102 m  now calm
+      helps  C  0.174 → 0.038 m  now calm
+      helps  D  0.179 → 0.061 m  now calm
+      helps  E  0.098 → 0.036 m
+
+    east + reef, 20.5 m: 4 of 5 calm
+      helps  B  0.355 → 0.061 m  now calm
+      helps  C  0.174 → 0.014 m  now calm
+      helps  D  0.179 → 0.101 m  now calm
+      helps  A  0.344 → 0.152 m
+      helps  E  0.098 → 0.011 m
+
+    reef, 12.0 m: 3 of 5 calm
+      helps  A  0.344 → 0.150 m  now calm
+      helps  B  0.355 → 0.119 m  now calm
+      helps  D  0.179 → 0.097 m  now calm
+      harms  C  0.174 → 0.192 m
+      harms  E  0.098 → 0.152 m  no longer calm
+
+    west, 6.0 m: 2 of 5 calm
+      helps  D  0.179 → 0.139 m  now calm
+      helps  A  0.344 → 0.168 m
+      helps  B  0.355 → 0.324 m
+      helps  E  0.098 → 0.064 m
+      harms  C  0.174 → 0.230 m
+
+    Highest wave in any sea, with west + east + reef (●)
+      0         10
+    0 ###############
+    1 #·A····B····C·#
+    2 #·············#
+    3 #·············#
+    4 #D········●··E#
+    5 #········░░●··#
+    6 ###●●●···░░▒●##
+    7 ▒▒▒░░░···░░▒▒▒▒
+    8 ▒▒░░●●●●●●▒▒▒▒▒
+      · to 0.15 m   ░ to 0.3 m   ▒ to 0.45 m   ▓ to 0.75 m   █ higher
+
+    Recommended: west from 3,6 to 5,6 reflects 0.4, 6.0 m
+    Recommended: east from 12,6 to 10,4 reflects 0.4, 8.5 m
+    Recommended: reef from 4,8 to 9,8 reflects 0.4, 12.0 m
+    Length: 26.5 m of 26.5 m
+    Calm berths: 5 of 5, up from 1
+
+    """
+  expect_report(three_walls, report, "--budget 26.5")
+}
+
+test "a plan that's a millimeter over budget isn't tried, and one candidate can be shown"
+    with scenarios {
+  report = """
+    sea   period  from  height  wavelength
+    wind   4.5 s  150°   0.3 m      24.4 m
+
+    Highest wave in any sea, today
+      0         10
+    0 ###############
+    1 #▒A▒░▒▒B▒▒░░C░#
+    2 #▒░░░░▒▒░░░░··#
+    3 #░░░░░░░░░····#
+    4 #D··░░░░░░···E#
+    5 #··░░▒▒▒░░░░░░#
+    6 ###▒▒▒▒▒▒▒▒▒▒##
+    7 ▓▓▓▓▒▒▒▒▒▒▒▒▒▒▒
+    8 ▒▓▓▒▒▒▒▒▒▒▒▒▒▒▒
+      · to 0.15 m   ░ to 0.3 m   ▒ to 0.45 m   ▓ to 0.75 m   █ higher
+
+    Calm berths today: 1 of 5, at a limit of 0.15 m
+    berth  highest wave  in sea
+    A           0.344 m  wind    rough
+    B           0.355 m  wind    rough
+    C           0.174 m  wind    rough
+    D           0.179 m  wind    rough
+    E           0.098 m  wind    calm
+
+    Candidates, best first: 3 solved, 0 ruled out
+
+    reef from 4,8 to 9,8 reflects 0.4, 12.0 m: 3 of 5 calm
+      helps  A  0.344 → 0.150 m  now calm
+      helps  B  0.355 → 0.119 m  now calm
+      helps  D  0.179 → 0.097 m  now calm
+      harms  C  0.174 → 0.192 m
+      harms  E  0.098 → 0.152 m  no longer calm
+
+    east from 12,6 to 10,4 reflects 0.4, 8.5 m: 2 of 5 calm
+      helps  C  0.174 → 0.104 m  now calm
+      helps  A  0.344 → 0.319 m
+      helps  B  0.355 → 0.299 m
+
+    west from 3,6 to 5,6 reflects 0.4, 6.0 m: 2 of 5 calm
+      helps  D  0.179 → 0.139 m  now calm
+      helps  A  0.344 → 0.168 m
+      helps  B  0.355 → 0.324 m
+      helps  E  0.098 → 0.064 m
+      harms  C  0.174 → 0.230 m
+
+    Plans within 26.499 m, best first
+
+    east + reef, 20.5 m: 4 of 5 calm
+      helps  B  0.355 → 0.061 m  now calm
+      helps  C  0.174 → 0.014 m  now calm
+      helps  D  0.179 → 0.101 m  now calm
+      helps  A  0.344 → 0.152 m
+      helps  E  0.098 → 0.011 m
+
+    reef, 12.0 m: 3 of 5 calm
+      helps  A  0.344 → 0.150 m  now calm
+      helps  B  0.355 → 0.119 m  now calm
+      helps  D  0.179 → 0.097 m  now calm
+      harms  C  0.174 → 0.192 m
+      harms  E  0.098 → 0.152 m  no longer calm
+
+    west, 6.0 m: 2 of 5 calm
+      helps  D  0.179 → 0.139 m  now calm
+      helps  A  0.344 → 0.168 m
+      helps  B  0.355 → 0.324 m
+      helps  E  0.098 → 0.064 m
+      harms  C  0.174 → 0.230 m
+
+    Highest wave in any sea, with west (●)
+      0         10
+    0 ###############
+    1 #░A░░░░B▒▒░░C░#
+    2 #░░··░░░░░░░░░#
+    3 #░···░░░░░░···#
+    4 #D····░░░░░··E#
+    5 #·····░░░░░░░·#
+    6 ###●●●▒▒▒▒▒▒░##
+    7 ▒▓▓▓▒▒▒▒▒▒▒▒▒▒▒
+    8 ▒▒▒▒▒▒▒▒▒▒▒▒▒▒▒
+      · to 0.15 m   ░ to 0.3 m   ▒ to 0.45 m   ▓ to 0.75 m   █ higher
+
+    Recommended: east from 12,6 to 10,4 reflects 0.4, 8.5 m
+    Recommended: reef from 4,8 to 9,8 reflects 0.4, 12.0 m
+    Length: 20.5 m of 26.499 m
+    Calm berths: 4 of 5, up from 1
+    Still rough: A
+
+    """
+  expect_report(three_walls, report, "--budget 26.499 --show west")
+}
+
+test "breakwaters that together cut a berth off aren't a plan" with scenarios {
+  bay = """
+    cell 2
+    depth 4
+    limit 0.15
+    passage 4
+    shore # reflects 0.9
+    sea wind period 4 from 170 height 0.3
+    breakwater west from 2,6 to 7,6 reflects 0.4
+    breakwater east from 11,6 to 9,6 reflects 0.4
+    breakwater stub from 11,6 to 10,6 reflects 0.4
+    map
+    ################
+    #.A.....B....C.#
+    #..............#
+    #..............#
+    #D............E#
+    #..............#
+    ##..........####
+    ................
+    ................
+    """
+  report = """
+    sea   period  from  height  wavelength
+    wind     4 s  170°   0.3 m      20.9 m
+
+    Highest wave in any sea, today
+      0         10
+    0 ################
+    1 #▓A▓▓▓▓▓B▓▒▒▒C▒#
+    2 #▒▒▒▒▒▒▒▒░░░░░░#
+    3 #··············#
+    4 #D░▒▒▒░░░░░░░░E#
+    5 #▓▓▓▓▓▓▓▓▓▓▓▒▒▒#
+    6 ##▓▓▓▓▓▓▓▓▓▓####
+    7 ▒▓▓▓▓▒▒▒▒▒▓▓▓▓▓▓
+    8 ▒▒░░░░···░░▒▒▒▒▒
+      · to 0.15 m   ░ to 0.3 m   ▒ to 0.45 m   ▓ to 0.75 m   █ higher
+
+    Calm berths today: 0 of 5, at a limit of 0.15 m
+    berth  highest wave  in sea
+    A           0.603 m  wind    rough
+    B           0.498 m  wind    rough
+    C           0.365 m  wind    rough
+    D           0.282 m  wind    rough
+    E           0.222 m  wind    rough
+
+    Candidates, best first: 3 solved, 0 ruled out
+
+    east from 11,6 to 9,6 reflects 0.4, 6.0 m: 2 of 5 calm
+      helps  C  0.365 → 0.133 m  now calm
+      helps  E  0.222 → 0.113 m  now calm
+      helps  B  0.498 → 0.289 m
+      helps  D  0.282 → 0.224 m
+
+    west from 2,6 to 7,6 reflects 0.4, 12.0 m: 1 of 5 calm
+      helps  E  0.222 → 0.116 m  now calm
+      helps  A  0.603 → 0.157 m
+      helps  B  0.498 → 0.334 m
+      helps  D  0.282 → 0.201 m
+      harms  C  0.365 → 0.429 m
+
+    stub from 11,6 to 10,6 reflects 0.4, 4.0 m: 1 of 5 calm
+      helps  E  0.222 → 0.126 m  now calm
+      helps  B  0.498 → 0.341 m
+      helps  C  0.365 → 0.171 m
+      helps  D  0.282 → 0.243 m
+
+    Plans within 100 m, best first
+
+    west + stub, 16.0 m: 4 of 5 calm
+      helps  A  0.603 → 0.072 m  now calm
+      helps  C  0.365 → 0.116 m  now calm
+      helps  D  0.282 → 0.093 m  now calm
+      helps  E  0.222 → 0.041 m  now calm
+      helps  B  0.498 → 0.151 m
+
+    east, 6.0 m: 2 of 5 calm
+      helps  C  0.365 → 0.133 m  now calm
+      helps  E  0.222 → 0.113 m  now calm
+      helps  B  0.498 → 0.289 m
+      helps  D  0.282 → 0.224 m
+
+    stub, 4.0 m: 1 of 5 calm
+      helps  E  0.222 → 0.126 m  now calm
+      helps  B  0.498 → 0.341 m
+      helps  C  0.365 → 0.171 m
+      helps  D  0.282 → 0.243 m
+
+    Highest wave in any sea, with west + stub (●)
+      0         10
+    0 ################
+    1 #·A···░░B····C·#
+    2 #··············#
+    3 #··············#
+    4 #D············E#
+    5 #·······░░░····#
+    6 ##●●●●●●▒▒●●####
+    7 ▓▓▓▓▒▒▒▒▒▒▓▓▓▓▓▓
+    8 ▒▒▒▒░░░░░░▒▒▒▒▒▒
+      · to 0.15 m   ░ to 0.3 m   ▒ to 0.45 m   ▓ to 0.75 m   █ higher
+
+    Recommended: west from 2,6 to 7,6 reflects 0.4, 12.0 m
+    Recommended: stub from 11,6 to 10,6 reflects 0.4, 4.0 m
+    Length: 16.0 m of 100 m
+    Calm berths: 4 of 5, up from 0
+    Still rough: B
+
+    """
+  expect_report(bay, report, "--budget 100")
+}
+
+test "the spoiled and the close berths are those of the whole plan" with scenarios {
+  bay = """
+    cell 2
+    depth 4
+    limit 0.15
+    passage 4
+    shore # reflects 0.9
+    sea wind period 5 from 210 height 0.3
+    breakwater west from 3,6 to 6,6 reflects 0.4
+    breakwater east from 13,6 to 10,5 reflects 0.4
+    breakwater reef from 5,8 to 10,8 reflects 0.4
+    map
+    ##################
+    #A........B...C..#
+    #................#
+    #................#
+    #D..............E#
+    #................#
+    ###...........####
+    ..................
+    ..................
+    """
+  report = """
+    sea   period  from  height  wavelength
+    wind     5 s  210°   0.3 m      27.9 m
+
+    Highest wave in any sea, today
+      0         10
+    0 ##################
+    1 #A··░▒▓▓██B▓▒░C▒▓#
+    2 #░··░▒▓▓▓▓▓▓▒·░▒▓#
+    3 #░░··░▒▓▓▓▓▒░·░▒▓#
+    4 #D░░···░▒▒▒▒░·░▒E#
+    5 #▒▒▒░░··░░░░░·░▒▓#
+    6 ###▓▓▒░░··░░░▒####
+    7 ▒▓▓▓▓▓▓▒░░░▒▒▒▓▓▓▓
+    8 ▒▓▓▓▓▓▓▓▒▒▒▒▒▒▓▓▓▓
+      · to 0.15 m   ░ to 0.3 m   ▒ to 0.45 m   ▓ to 0.75 m   █ higher
+
+    Calm berths today: 1 of 5, at a limit of 0.15 m
+    berth  highest wave  in sea
+    A           0.126 m  wind    calm, but close
+    B           0.724 m  wind    rough
+    C           0.272 m  wind    rough
+    D           0.297 m  wind    rough
+    E           0.528 m  wind    rough
+
+    Candidates, best first: 3 solved, 0 ruled out
+
+    east from 13,6 to 10,5 reflects 0.4, 8.5 m: 3 of 5 calm
+      helps  C  0.272 → 0.099 m  now calm
+      helps  D  0.297 → 0.098 m  now calm
+      helps  B  0.724 → 0.508 m
+      helps  E  0.528 → 0.350 m
+
+    reef from 5,8 to 10,8 reflects 0.4, 12.0 m: 2 of 5 calm
+      helps  C  0.272 → 0.117 m  now calm
+      helps  E  0.528 → 0.149 m  now calm
+      helps  B  0.724 → 0.230 m
+      helps  D  0.297 → 0.200 m
+      harms  A  0.126 → 0.302 m  no longer calm
+
+    west from 3,6 to 6,6 reflects 0.4, 8.0 m: 0 of 5 calm
+      helps  B  0.724 → 0.505 m
+      helps  C  0.272 → 0.201 m
+      helps  E  0.528 → 0.343 m
+      harms  D  0.297 → 0.343 m
+      harms  A  0.126 → 0.310 m  no longer calm
+
+    Plans within 25 m, best first
+
+    east + reef, 20.5 m: 4 of 5 calm
+      helps  B  0.724 → 0.103 m  now calm
+      helps  C  0.272 → 0.020 m  now calm
+      helps  D  0.297 → 0.123 m  now calm
+      helps  E  0.528 → 0.072 m  now calm
+      harms  A  0.126 → 0.255 m  no longer calm
+
+    east, 8.5 m: 3 of 5 calm
+      helps  C  0.272 → 0.099 m  now calm
+      helps  D  0.297 → 0.098 m  now calm
+      helps  B  0.724 → 0.508 m
+      helps  E  0.528 → 0.350 m
+
+    Highest wave in any sea, with east + reef (●)
+      0         10
+    0 ##################
+    1 #A░░░·····B···C··#
+    2 #░░░·············#
+    3 #░···············#
+    4 #D··············E#
+    5 #···░·····●●·····#
+    6 ###▒░░░····░●●####
+    7 ▓▓▓▓▒░░····░░▒▓▓▓▓
+    8 ▓▓▓▓▓●●●●●●░░▒▒▓▓▓
+      · to 0.15 m   ░ to 0.3 m   ▒ to 0.45 m   ▓ to 0.75 m   █ higher
+
+    Recommended: east from 13,6 to 10,5 reflects 0.4, 8.5 m
+    Recommended: reef from 5,8 to 10,8 reflects 0.4, 12.0 m
+    Length: 20.5 m of 25 m
+    Calm berths: 4 of 5, up from 1
+    No longer calm: A
+    Close to the limit: D
+
+    """
+  expect_report(bay, report, "--budget 25")
+}
+
+test "a budget of 0 is a wrong option" with scenarios {
+  with_harbor(three_walls, () => {
+    run = run_command("harbor --budget 0")
+    expect run.exit_code == 2 and run.stdout == "" and run.stderr.contains("--budget")
+  })
+}
+
+test "each sea's last map has the whole plan built" with scenarios {
+  with_harbor(three_walls, () => {
+    printed = run_command("harbor --budget 26.5 --each-sea").stdout
+    expect printed.contains("\nWave height in sea wind, with west + east + reef (●)\n")
+    expect printed.contains("\n6 ###●●●···░░▒●##\n7 ▒▒▒░░░···░░▒▒▒▒\n8 ▒▒░░●●●●●●▒▒▒▒▒\n")
+  })
+}

@@ -1,4 +1,5 @@
 // Finds which candidates to build together, within a budget.
+import parallel
 import ./breakwater { Breakwater }
 import ./chart { Chart }
 import ./harbor { Harbor }
@@ -51,17 +52,68 @@ pub fn best_within(
   alone: Study,
   budget: Length,
 ) -> List<Plan> {
-  var tried = alone.ranked
+  // A candidate that's over budget or cuts a berth off does so in any plan, so it's left out.
+  singles = alone.ranked
     .map(trial => Plan.alone(harbor, candidates, trial))
     .filter(plan => fits(plan.parts, budget))
-  tried.sort_by(plan => plan.rank(today))
-  ever_shorter(tried, today)
+  ever_shorter(ranked(rounds(harbor, today, singles, budget), today), today)
+}
+
+// This many of a round's best plans are added to in the next.
+const plans_extended = 10
+
+// Returns the plans that the rounds try. The first round's are given, and each later one's have one
+// more of those breakwaters.
+fn rounds(harbor: Harbor, today: [Condition], singles: [Plan], budget: Length) -> List<Plan> {
+  parts = singles.flat_map(plan => plan.parts)
+  var tried = copy singles, round = ranked(singles, today)
+  while round.first() is some(best) {
+    calm_before = calm_count(best.berths)
+    proposals = extensions(round.first_items(plans_extended), parts)
+    round = ranked(try_each(harbor, proposals, budget), today)
+    tried.extend(round)
+    if round.all(plan => calm_count(plan.berths) <= calm_before) { break }
+  }
+
+  tried
+}
+
+// Adds each of the parts to each plan that lacks it. What two plans lead to is proposed once.
+fn extensions(plans: [Plan], parts: [Part]) -> List<List<Part>> {
+  var proposals = List<List<Part>>(), seen = Set<List<Int>>()
+  for plan in plans {
+    for added in parts {
+      if plan.parts.has(added) { continue }
+      proposal = (plan.parts + [added]).sorted_by(part => part.place)
+      if seen.add(proposal.map(part => part.place)) { proposals.push(proposal) }
+    }
+  }
+
+  proposals
+}
+
+// Returns a plan for each proposal that's within the budget and cuts no berth off.
+fn try_each(harbor: Harbor, proposals: [List<Part>], budget: Length) -> List<Plan> {
+  allowed = parallel.filter(proposals, parts => {
+    fits(parts, budget) and harbor.berths_cut_off(built_on(parts, harbor.chart)).is_empty()
+  })
+
+  parallel.map(allowed, parts => Plan.new(harbor, parts))
+}
+
+fn Plan.new(harbor: Harbor, parts: [Part]) -> Plan {
+  patterns = survey.patterns(harbor, built_on(parts, harbor.chart))
+  Plan { parts, berths: survey.conditions(harbor, patterns) }
+}
+
+fn ranked(plans: [Plan], today: [Condition]) -> List<Plan> {
+  plans.sorted_by(plan => plan.rank(today))
 }
 
 // Keeps each of the plans that gains a calm berth and is shorter than all those before it.
-fn ever_shorter(ranked: [Plan], today: [Condition]) -> List<Plan> {
+fn ever_shorter(best_first: [Plan], today: [Condition]) -> List<Plan> {
   var kept = List<Plan>()
-  for plan in ranked {
+  for plan in best_first {
     if calm_count(plan.berths) <= calm_count(today) { continue }
     if kept.all(better => total_length(plan.parts) < total_length(better.parts)) { kept.push(plan) }
   }

@@ -28,12 +28,19 @@ test "plans rank by calm berths, length, spoiled berths, the roughest berth and 
 }
 
 test "a plan is listed only if it gains, and is shorter than the better ones" {
-  ranked = [
+  best_first = [
     plan_of([0], 8, [0.1, 0.1, 0.1]),
     plan_of([1], 9, [0.1, 0.1, 0.1]),
     plan_of([2], 7.9, [0.1, 0.1, 0.5]),
     plan_of([3], 7.9, [0.1, 0.1, 0.6]),
     plan_of([4], 1, [0.5, 0.1, 0.5]),
   ]
-  expect ever_shorter(ranked, conditions([0.1, 0.5, 0.5])) == [ranked[0], ranked[2]]
+  expect ever_shorter(best_first, conditions([0.1, 0.5, 0.5])) == [best_first[0], best_first[2]]
+}
+
+test "a proposal keeps the candidates' order, has none twice, and is made once" {
+  plans = [plan_of([1, 3], 2, []), plan_of([0, 3], 2, [])]
+  proposals = extensions(plans, plan_of([3, 2, 1, 0], 2, []).parts)
+  expect proposals.map(parts => "{parts.map(part => part.place)}")
+    == ["[1, 2, 3]", "[0, 1, 3]", "[0, 2, 3]"]
 }
