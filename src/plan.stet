@@ -56,7 +56,19 @@ pub fn best_within(
   singles = alone.ranked
     .map(trial => Plan.alone(harbor, candidates, trial))
     .filter(plan => fits(plan.parts, budget))
-  ever_shorter(ranked(rounds(harbor, today, singles, budget), today), today)
+  var tried = rounds(harbor, today, singles, budget)
+  var best = tried.min_by(plan => plan.rank(today)) else return []
+
+  // A plan with a breakwater left out is shorter, so it's better if it has as many calm berths.
+  while best.parts.size > 1 {
+    smaller = try_each(harbor, omissions(best.parts), budget)
+    tried.extend(smaller)
+    rival = smaller.min_by(plan => plan.rank(today)) else break
+    if calm_count(rival.berths) < calm_count(best.berths) { break }
+    best = rival
+  }
+
+  ever_shorter(ranked(tried, today), today)
 }
 
 // This many of a round's best plans are added to in the next.
@@ -90,6 +102,11 @@ fn extensions(plans: [Plan], parts: [Part]) -> List<List<Part>> {
   }
 
   proposals
+}
+
+// Leaves out each of the parts in turn.
+fn omissions(parts: [Part]) -> List<List<Part>> {
+  List.filled_by(parts.size, index => parts[..index] + parts[index + 1..])
 }
 
 // Returns a plan for each proposal that's within the budget and cuts no berth off.
