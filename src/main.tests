@@ -572,13 +572,16 @@ test "the example gives the advice that the README shows" with scenarios {
 // Compares the output for a random harbor with the plain model's, and returns it.
 fn checked_output(seed: u32) -> Text {
   var rng = random.new(seed)
-  site = model.random_site(edit rng)
+  checked_report(model.random_site(edit rng), none)
+}
+
+fn checked_report(site: model.Site, budget: Length?) -> Text {
   scenarios.write_file("harbor", site.file())
-  run = run_command("harbor")
+  run = run_command(if budget is some(meters) { "harbor --budget {meters}" } else { "harbor" })
   if site.refusal() is some(message) {
     expect run == refusal(message)
   } else {
-    expect run.exit_code == 0 and model.gist(run.stdout) == site.report()
+    expect run.exit_code == 0 and model.gist(run.stdout) == site.report(budget)
   }
 
   run.stdout + run.stderr
@@ -1372,4 +1375,31 @@ test "a breakwater that isn't needed is left out, which may give a plan that no 
 
     """
   expect_report(bay, report, "--budget 100")
+}
+
+test "with any budget, the report on any small harbor is the plain model's" (seed: u32)
+    with scenarios {
+  set_time_limit(120s)
+  var rng = random.new(seed)
+  site = model.random_site(edit rng)
+  with_harbor("", () => {
+    _ = checked_report(site, Length.units(500 * (1 + rng.below(60))))
+  })
+}
+
+fn check_bay(seed: u32) {
+  var rng = random.new(seed)
+  site = model.random_bay(edit rng)
+  with_harbor("", () => {
+    _ = checked_report(site, Length.units(1000 * (10 + rng.below(20))))
+  })
+}
+
+test "in bays with many candidates, the plans are the plain model's" with scenarios {
+  set_time_limit(120s)
+
+  // The report changes if a round adds to nine plans (27, 29) or eleven (327, 569), if a plan
+  // counts twice (47), if the rounds end later (1, 2) or sooner (37), or if nothing is left out
+  // (451).
+  check_bay(each(1, 2, 27, 29, 37, 47, 327, 451, 569))
 }

@@ -34,6 +34,21 @@ pub fn random_basin(edit rng: random.Rng) -> Site {
   random_site_on(edit rng, ["#".repeat(rows[0].size)] + rows)
 }
 
+// A bay with more short walls than a round keeps plans, and waves that take several to calm.
+pub fn random_bay(edit rng: random.Rng) -> Site {
+  var site = random_site_on(edit rng, ["##########"] + List.filled(6, "#........#"))
+  site.seas = [Sea { ..site.seas[0], comes_from: F64(150 + rng.below(61)), height: 0.25 }]
+  site.limit = Length.units(80 + rng.below(80))
+  site.passage = 2
+  site.walls = List.filled_by(13, index => {
+    start = Cell { column: 1 + rng.below(8), row: 2 + rng.below(5) }
+    end = Cell { column: start.column - 1 + rng.below(3), row: start.row - rng.below(2) }
+    Wall { name: "wall{index}", start, end, reflection: F64(rng.below(5)) / 4.0 }
+  })
+
+  site
+}
+
 fn random_site_on(edit rng: random.Rng, rows: [Text]) -> Site {
   area = Area.of_size(rows[0].size, rows.size)
   var marks = Grid.new(area, cell => Char(rows[cell.row][cell.column]))
@@ -102,8 +117,8 @@ fn is_water(marks: Grid<Char>, cell: Cell) -> Bool {
   not marks.area.has(cell) or marks.at(cell) is not '#' | ':' | '●'
 }
 
-fn Site.marks_with(self, wall: Wall?) -> Grid<Char> {
-  covered = if wall is some(built) { built.cells() } else { List<Cell>() }
+fn Site.marks_with(self, walls: [Wall]) -> Grid<Char> {
+  covered = walls.flat_map(wall => wall.cells())
   Grid.new(@marks.area, cell => if covered.has(cell) and is_water(@marks, cell) {
     '●'
   } else {
@@ -120,8 +135,8 @@ fn Site.berths(self) -> List<Char> {
 }
 
 // Spreads a boat's positions from all those over the berth, and sees if one lies off the map.
-fn Site.can_leave(self, berth: Char, wall: Wall?, keeps_clear: Bool) -> Bool {
-  marks = @marks_with(wall)
+fn Site.can_leave(self, berth: Char, walls: [Wall], keeps_clear: Bool) -> Bool {
+  marks = @marks_with(walls)
   width = (@passage.units + 1999) / 2000
   others = @berths().filter(other => other != berth).flat_map(other => @cells_of(other))
   own = @cells_of(berth)
@@ -142,27 +157,31 @@ fn Site.can_leave(self, berth: Char, wall: Wall?, keeps_clear: Bool) -> Bool {
   false
 }
 
-fn Site.cut_off(self, wall: Wall?) -> List<Char> {
-  marks = @marks_with(wall)
+fn Site.cut_off(self, walls: [Wall]) -> List<Char> {
+  marks = @marks_with(walls)
   @berths().filter(berth => {
-    is_clear_today = @can_leave(berth, none, keeps_clear: true)
+    is_clear_today = @can_leave(berth, [], keeps_clear: true)
     @cells_of(berth).any(cell => marks.at(cell) == '●')
-      or not @can_leave(berth, wall, keeps_clear: is_clear_today)
+      or not @can_leave(berth, walls, keeps_clear: is_clear_today)
   })
 }
 
 // Returns each candidate's name, and the berths that it cuts off.
 pub fn Site.candidate_losses(self) -> List<(Text, Text)> {
-  @walls.map(wall => (wall.name, names(@cut_off(wall))))
+  @walls.map(wall => (wall.name, names(@cut_off([wall]))))
 }
 
 // Returns the highest wave at each cell, and solves each sea by itself.
-fn Site.heights(self, wall: Wall?) -> Grid<Meters> {
-  marks = @marks_with(wall)
+fn Site.heights(self, walls: [Wall]) -> Grid<Meters> {
+  marks = @marks_with(walls)
   shores = Grid<Shore?>.new(marks.area, cell => match marks.at(cell) {
     '#' => Shore { mark: '#', reflection: 0.9 }
     ':' => Shore { mark: ':', reflection: 0.2 }
-    '●' => Shore { mark: '●', reflection: wall?.reflection else panic("only a wall has that mark") }
+    '●' => {
+      first =
+        walls.first_where(wall => wall.cells().has(cell)) else panic("only a wall has that mark")
+      Shore { mark: '●', reflection: first.reflection }
+    }
     else => none
   })
 
@@ -180,8 +199,8 @@ fn Site.heights(self, wall: Wall?) -> Grid<Meters> {
   highest
 }
 
-fn Site.waves_at_berths(self, wall: Wall?) -> List<Meters> {
-  heights = @heights(wall)
+fn Site.waves_at_berths(self, walls: [Wall]) -> List<Meters> {
+  heights = @heights(walls)
   @berths()
     .map(berth => @cells_of(berth).map(cell => heights.at(cell)).max() else panic("it has a cell"))
 }
@@ -189,15 +208,15 @@ fn Site.waves_at_berths(self, wall: Wall?) -> List<Meters> {
 fn Site.calm_count(self, waves: [Meters]) -> Int { waves.count(wave => wave <= @limit) }
 
 pub fn Site.refusal(self) -> Text? {
-  if @cut_off(none).is_empty() { return none }
+  if @cut_off([]).is_empty() { return none }
   "even today, no passage {units.show(@passage)} wide leads from open water to these berths: "
-    + names(@cut_off(none))
+    + names(@cut_off([]))
 }
 
 fn names(berths: [Char]) -> Text { berths.map(berth => "{berth}").join(" ") }
 
-fn Site.map_rows(self, wall: Wall?) -> List<Text> {
-  (marks, heights) = (@marks_with(wall), @heights(wall))
+fn Site.map_rows(self, walls: [Wall]) -> List<Text> {
+  (marks, heights) = (@marks_with(walls), @heights(walls))
   shaded = Grid.new(marks.area, cell => {
     if marks.at(cell) != '.' { return marks.at(cell) }
     "·░▒▓█".char_list()[[1, 2, 3, 5].count(times => heights.at(cell) > @limit * times)]
@@ -209,7 +228,7 @@ fn Site.map_rows(self, wall: Wall?) -> List<Text> {
 
 // Returns each candidate's name, and the map with it built.
 pub fn Site.candidate_maps(self) -> List<(Text, Text)> {
-  @walls.map(wall => (wall.name, @map_rows(wall).join("\n")))
+  @walls.map(wall => (wall.name, @map_rows([wall]).join("\n")))
 }
 
 fn Site.effects(self, today: [Meters], built: [Meters]) -> List<Text> {
@@ -252,11 +271,93 @@ fn Site.close_berths(self, waves: [Meters]) -> List<Char> {
   close
 }
 
+// In tenths of a meter. At these sizes, a float that's within a billionth of a tenth is that tenth.
+fn Site.length(self, wall: Wall) -> Int {
+  (east, south) = (F64(wall.end.column - wall.start.column), F64(wall.end.row - wall.start.row))
+  slant = if wall.start == wall.end {
+    1.0
+  } else {
+    east.hypot(south) / max(east.abs(), south.abs())
+  }
+
+  covered = Set.of(wall.cells()).count(cell => is_water(@marks, cell))
+  (F64(covered) * 20.0 * slant - 1e-9).ceil().to_int() else panic("it's small")
+}
+
+fn meters(tenths: Int) -> Text { "{tenths / 10}.{tenths % 10} m" }
+
+fn Site.heading(self, wall: Wall, budget: Length?) -> Text {
+  if budget is none { wall.title() } else { "{wall.title()}, {meters(@length(wall))}" }
+}
+
+data Scheme { walls: List<Wall>, length: Int, waves: List<Meters> }
+
+// Judges each different choice of walls that's within the budget and cuts no berth off.
+fn Site.schemes(self, choices: [List<Wall>], budget: Length) -> List<Scheme> {
+  var found = List<Scheme>()
+  for choice in choices {
+    walls = @walls.filter(wall => choice.has(wall))
+    length = walls.sum(wall => @length(wall))
+    if length * 100 > budget.units or found.any(each => each.walls == walls) { continue }
+    if @cut_off(walls).is_empty() {
+      found.push(Scheme { walls, length, waves: @waves_at_berths(walls) })
+    }
+  }
+
+  found
+}
+
+fn Site.best_first(self, schemes: [Scheme], today: [Meters]) -> List<Scheme> {
+  schemes.sorted_by(
+    scheme => (
+      -@calm_count(scheme.waves),
+      scheme.length,
+      @left_rough(today, scheme.waves, was_calm: true).size,
+      scheme.waves.max() else panic("there's a berth"),
+      @walls.map(wall => not scheme.walls.has(wall)),
+    )
+  )
+}
+
+fn Site.schemes_tried(self, today: [Meters], budget: Length) -> List<Scheme> {
+  var round = @best_first(@schemes(@walls.map(wall => [wall]), budget), today)
+  var tried = copy round
+  loop {
+    choices = round.first_items(10).flat_map(scheme => {
+      @walls.filter(wall => not scheme.walls.has(wall)).map(wall => scheme.walls + [wall])
+    })
+
+    next = @best_first(@schemes(choices, budget), today)
+    tried.extend(next)
+    if next.is_empty() or @calm_count(next[0].waves) <= @calm_count(round[0].waves) { break }
+    round = next
+  }
+
+  var trimmed = List<Wall>()
+  while @best_first(tried, today).first() is some(best) and best.walls != trimmed {
+    trimmed = best.walls
+    choices = trimmed.map(left_out => trimmed.filter(wall => wall != left_out))
+    tried.extend(@schemes(choices.filter(choice => not choice.is_empty()), budget))
+  }
+
+  tried
+}
+
+fn Site.schemes_listed(self, today: [Meters], budget: Length) -> List<Scheme> {
+  var left = @best_first(@schemes_tried(today, budget), today), listed = List<Scheme>()
+  while left.first() is some(best) and @calm_count(best.waves) > @calm_count(today) {
+    listed.push(best)
+    left = left.filter(scheme => scheme.length < best.length)
+  }
+
+  listed
+}
+
 // The lines that the keeper should read, in the form that `gist` gives.
-pub fn Site.report(self) -> List<Text> {
-  today = @waves_at_berths(none)
+pub fn Site.report(self, budget: Length?) -> List<Text> {
+  today = @waves_at_berths([])
   (calm, total) = (@calm_count(today), today.size)
-  var lines = @map_rows(none)
+  var lines = @map_rows([])
   lines.push("Calm berths today: {calm} of {total}, at a limit of {units.show(@limit)}")
   for index, berth in @berths() {
     verdict = if today[index] <= @limit { "calm" } else { "rough" }
@@ -264,10 +365,10 @@ pub fn Site.report(self) -> List<Text> {
     lines.push("{berth} {today[index]} m {verdict}{warning}")
   }
 
-  closed = @walls.filter(wall => not @cut_off(wall).is_empty())
+  closed = @walls.filter(wall => not @cut_off([wall]).is_empty())
   ranked = @walls
     .filter(wall => not closed.has(wall))
-    .map(wall => (wall, @waves_at_berths(wall)))
+    .map(wall => (wall, @waves_at_berths([wall])))
     .sorted_by(
       ((_, waves)) => (
         -@calm_count(waves),
@@ -284,19 +385,34 @@ pub fn Site.report(self) -> List<Text> {
   )
 
   for (wall, waves) in ranked {
-    lines.push("{wall.title()}: {@calm_count(waves)} of {total} calm")
+    lines.push("{@heading(wall, budget)}: {@calm_count(waves)} of {total} calm")
     lines.append(@effects(today, waves))
   }
 
   for wall in closed {
-    lines.push("{wall.title()}: ruled out, cuts off {names(@cut_off(wall))}")
+    lines.push("{@heading(wall, budget)}: ruled out, cuts off {names(@cut_off([wall]))}")
+  }
+
+  var advised =
+    ranked.first().map(((wall, waves)) => Scheme { walls: [wall], length: @length(wall), waves })
+  if budget is some(most) {
+    listed = @schemes_listed(today, most)
+    if not listed.is_empty() { lines.push("Plans within {units.show(most)}, best first") }
+    for scheme in listed {
+      name = scheme.walls.map(wall => wall.name).join(" + ")
+      lines.push("{name}, {meters(scheme.length)}: {@calm_count(scheme.waves)} of {total} calm")
+      lines.append(@effects(today, scheme.waves))
+    }
+
+    advised = copy listed.first()
   }
 
   var close = @close_berths(today)
-  if ranked.first() is some((best, waves)) and @calm_count(waves) > calm {
+  if advised is some(Scheme { walls, length, waves }) and @calm_count(waves) > calm {
     close = @close_berths(waves)
-    lines.append(@map_rows(best))
-    lines.push("Recommended: {best.title()}")
+    lines.append(@map_rows(walls))
+    for wall in walls { lines.push("Recommended: {@heading(wall, budget)}") }
+    if budget is some(most) { lines.push("Length: {meters(length)} of {units.show(most)}") }
     lines.push("Calm berths: {@calm_count(waves)} of {total}, up from {calm}")
     for (label, was_calm) in [("No longer calm", true), ("Still rough", false)] {
       rough = @left_rough(today, waves, was_calm)
@@ -304,6 +420,10 @@ pub fn Site.report(self) -> List<Text> {
     }
   } else if calm == total {
     lines.push("No breakwater is needed: every berth is calm today.")
+  } else if budget is some(most) {
+    lines.push(
+      "No breakwater is recommended: no plan was found within {units.show(most)} that gives more calm berths."
+    )
   } else {
     lines.push(
       "No breakwater is recommended: no candidate gives more calm berths and leaves all open."
