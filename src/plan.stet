@@ -57,18 +57,32 @@ pub fn best_within(
     .map(trial => Plan.alone(harbor, candidates, trial))
     .filter(plan => fits(plan.parts, budget))
   var tried = rounds(harbor, today, singles, budget)
-  var best = tried.min_by(plan => plan.rank(today)) else return []
+  best_of_rounds = copy tried.min_by(plan => plan.rank(today)) else return []
+  best = trimmed(harbor, today, best_of_rounds, budget, edit tried)
+  ever_shorter([best] + ranked(tried, today), today)
+}
 
-  // A plan with a breakwater left out is shorter, so it's better if it has as many calm berths.
+// Leaves out breakwaters one at a time, while that gives a better plan, and adds the plans that it
+// tries to `tried`.
+fn trimmed(
+  harbor: Harbor,
+  today: [Condition],
+  start: Plan,
+  budget: Length,
+  edit tried: List<Plan>,
+) -> Plan {
+  var best = copy start
   while best.parts.size > 1 {
     smaller = try_each(harbor, omissions(best.parts), budget)
     tried.extend(smaller)
-    rival = smaller.min_by(plan => plan.rank(today)) else break
+    rival = smaller.min_by(plan => plan.rank(today)) else panic("less land cuts no berth off")
+
+    // The rival is shorter, so it's better if it has as many calm berths.
     if calm_count(rival.berths) < calm_count(best.berths) { break }
     best = rival
   }
 
-  ever_shorter(ranked(tried, today), today)
+  best
 }
 
 // This many of a round's best plans are added to in the next.

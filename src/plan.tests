@@ -1,5 +1,6 @@
 import ./grid { Cell }
-import ./sketches { conditions }
+import ./harbor_file
+import ./sketches { conditions, cove }
 
 // A plan of the candidates at these places, each of this length, that leaves these waves.
 fn plan_of(places: [Int], length: Extent, heights: [Meters]) -> Plan {
@@ -43,4 +44,24 @@ test "a proposal keeps the candidates' order, has none twice, and is made once" 
   proposals = extensions(plans, plan_of([3, 2, 1, 0], 2, []).parts)
   expect proposals.map(parts => "{parts.map(part => part.place)}")
     == ["[1, 2, 3]", "[0, 1, 3]", "[0, 2, 3]"]
+}
+
+test "breakwaters are left out until each one is needed, and what's tried on the way is kept" {
+  walls = """
+    breakwater west from 0,7 to 0,7 reflects 0.3
+    breakwater mole from 6,5 to 10,5 reflects 0.3
+    breakwater post from 2,7 to 3,7 reflects 0.3
+
+    """
+  file = harbor_file.parse(walls + cove)
+  today = Plan.new(file.harbor, []).berths
+  parts = List.filled_by(3, place => {
+    breakwater = file.candidates[place]
+    Part { place, breakwater, length: breakwater.length(file.harbor.chart, 2) }
+  })
+
+  var tried = List<Plan>()
+  expect trimmed(file.harbor, today, Plan.new(file.harbor, parts), 16, edit tried).name() == "mole"
+  expect tried.map(plan => plan.name())
+    == ["mole + post", "west + post", "west + mole", "mole", "west"]
 }
