@@ -72,6 +72,12 @@ pub fn Breakwater.built_on(self, chart: Chart) -> Chart {
   Chart { shores }
 }
 
+spec fn square(number: Int) -> Int {
+  opaque
+
+  number * number
+}
+
 // `covered` millimeters, times its slant, are at most `tenths` tenths of a meter. Both sides are
 // squared, since the distance between its ends is a square root.
 spec fn Breakwater.is_within(self, covered: Int, tenths: Int) -> Bool {
@@ -81,8 +87,7 @@ spec fn Breakwater.is_within(self, covered: Int, tenths: Int) -> Bool {
     and if steps == 0 {
       covered <= 100 * tenths
     } else {
-      covered * covered * (east * east + south * south)
-        <= (100 * tenths * steps) * (100 * tenths * steps)
+      square(covered) * (square(east) + square(south)) <= square(100 * tenths) * square(steps)
     }
 }
 
@@ -100,7 +105,8 @@ pub fn Breakwater.length(self, chart: Chart, cell_size: Length) -> Extent {
   claim @measures(result, chart, cell_size)
 
   covered = @cells().count(cell => chart.is_water(cell)) * cell_size.units
-  var too_short = -1, enough = (2 * covered).ceil_div(100)  // No slant is as much as 2.
+  var too_short = -1, enough = 1
+  while not @fits(covered, enough) { enough *= 2 }
   while enough - too_short > 1 {
     invariant -1 <= too_short < enough
     invariant @is_within(covered, enough) and not @is_within(covered, too_short)
@@ -124,4 +130,8 @@ fn Breakwater.fits(self, covered: Int, tenths: Int) -> Bool {
   needed.compare(squared(100 * tenths).mul(squared(steps))) <= 0
 }
 
-fn squared(number: Int) -> Integer { Integer.from_int(number).mul_int(number) }
+fn squared(number: Int) -> Integer {
+  claim result.value() == square(number)
+
+  Integer.from_int(number).mul_int(number)
+}
