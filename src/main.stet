@@ -6,6 +6,7 @@ import ./chart { Chart }
 import ./harbor { Harbor }
 import ./harbor_file { HarborFile }
 import ./plan { Plan }
+import ./planner { Planner }
 import ./report
 import ./sea
 import ./source
@@ -83,7 +84,7 @@ fn findings(text: Str, options: Options) -> Text {
   ]
 
   recommended: Plan? = if options.budget is some(budget) {
-    plans = plan.best_within(site, today, candidates, tried, budget)
+    plans = Planner { harbor: site, today, candidates, budget }.plans(tried)
     if not plans.is_empty() { sections.push(report.plans(site, today, plans, budget)) }
     copy plans.first()
   } else {

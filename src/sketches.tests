@@ -1,10 +1,13 @@
 // Helpers that the tests of several modules share.
 import random
+import ./breakwater { Breakwater }
 import ./chart { Shore }
 import ./drawing { Drawing }
+import ./grid { Cell }
+import ./plan { Part, Plan }
 import ./source
 import ./survey { Condition }
-import ./units { Meters }
+import ./units { Extent, Meters }
 
 pub const rock = Shore { mark: '#', reflection: 0.9 }
 
@@ -42,4 +45,14 @@ pub const cove = """
 // Berths with these waves, judged by the cove's limit.
 pub fn conditions(heights: [Meters]) -> List<Condition> {
   heights.map(height => Condition { height, sea: "wind", is_calm: height <= 0.2 })
+}
+
+// A plan of the candidates at these places, each of this length, that leaves these waves.
+pub fn plan_of(places: [Int], length: Extent, heights: [Meters]) -> Plan {
+  corner = Cell { column: 0, row: 0 }
+  breakwater = Breakwater { name: "wall", start: corner, end: corner, reflection: 0.4 }
+  Plan {
+    parts: places.map(place => Part { place, breakwater, length }),
+    berths: conditions(heights),
+  }
 }
