@@ -103,6 +103,30 @@ pub spec fn Harbor.is_open_on(self, chart: Chart) -> Bool {
   }
 }
 
+// Taking land away cuts no berth off.
+pub proof fn Harbor.stays_open(self, before: Chart, after: Chart) {
+  require after.area() == before.area()
+  require every cell: Cell {
+    if before.is_water(cell) { after.is_water(cell) }
+  }
+
+  claim if @is_open_on(before) { @is_open_on(after) }
+
+  passage.leaves_by_more_water(before, after, @sizes.boat_width(), [])
+  prove every berth in @berths {
+    if has_clear_way_out(before, @sizes.boat_width(), @berths, berth) {
+      has_clear_way_out(after, @sizes.boat_width(), @berths, berth)
+    }
+  } by {
+    passage.leaves_by_more_water(
+      before,
+      after,
+      @sizes.boat_width(),
+      cells_of_others(@berths, berth),
+    )
+  }
+}
+
 // Names the berths that would be cut off if the land were as on this chart.
 pub fn Harbor.berths_cut_off(self, chart: Chart) -> List<Text> {
   claim result.is_empty() == @is_open_on(chart)

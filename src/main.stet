@@ -65,6 +65,29 @@ fn findings(text: Str, options: Options) -> Text {
       and if budget is none { plan.is_just(recommended, found.recommended) }
   }
 
+  // Plans are made from that study, for the budget that was given, and the first is recommended.
+  claim before Planner.plans(asked, alone) {
+    last Study.new(studied, judged, candidates) returned found
+      and identical(studied, asked.harbor)
+      and identical(judged, asked.today)
+      and identical(candidates, asked.candidates)
+      and identical(found, alone)
+      and options.budget == asked.budget
+  }
+
+  claim before report.plans(site, today, listed, budget) {
+    last Planner.plans(asked, _) returned found
+      and identical(asked.harbor, site)
+      and identical(asked.today, today)
+      and asked.budget == budget
+      and identical(found[..], listed)
+  }
+
+  claim before report.advice(_, _, recommended, budget) {
+    budget is none
+      or (last Planner.plans(_, _) returned found and identical(found.first(), recommended))
+  }
+
   // A map's waves were solved for the land that it shows, with no sea left out.
   claim before report.maps(_, site, chart, solved, _) {
     survey.has_every_sea(solved, site.seas) and survey.are_solved_on(solved, site, chart)

@@ -1,6 +1,7 @@
 // Breakwaters that are built together.
 import ./breakwater { Breakwater }
 import ./chart { Chart }
+import ./grid { Cell }
 import ./harbor { Harbor }
 import ./study { Trial, calm_count }
 import ./survey { Condition }
@@ -12,12 +13,55 @@ pub data Part { place: Int, breakwater: Breakwater, length: Extent }
 // Breakwaters in the candidates' order, and how each berth fares with all of them built.
 pub data Plan { parts: List<Part>, berths: List<Condition> }
 
+// It's one of the candidates, and has that candidate's length.
+pub spec fn Part.is_of(self, harbor: Harbor, candidates: [Breakwater]) -> Bool {
+  opaque
+
+  any candidate in candidates { identical(candidate, @breakwater) }
+    and @breakwater.measures(@length, harbor.chart, harbor.sizes.cell)
+}
+
+// With all of the parts built, a boat can get from every berth to open water. Here and below, a
+// single part's chart is the one that its trial built, which `built_on` claims is the same.
+pub spec fn leave_open(parts: [Part], harbor: Harbor) -> Bool {
+  opaque
+
+  if parts.size == 1 {
+    return harbor.is_open_on(parts[0].breakwater.built_on(harbor.chart))
+  }
+
+  built_on(parts, harbor.chart) returns _ and harbor.is_open_on(built_on(parts, harbor.chart))
+}
+
+// Its berths were solved with all of it in place.
+pub spec fn Plan.is_solved(self, harbor: Harbor) -> Bool {
+  opaque
+
+  if @parts.size == 1 {
+    return survey.are_conditions_on(@berths, harbor, @parts[0].breakwater.built_on(harbor.chart))
+  }
+
+  survey.are_conditions_on(@berths, harbor, built_on(@parts, harbor.chart))
+}
+
 pub fn Plan.new(harbor: Harbor, parts: [Part]) -> Plan {
+  claim if succeeds {
+    identical(result.parts[..], parts) and result.is_solved(harbor)
+  }
+
   patterns = survey.patterns(harbor, built_on(parts, harbor.chart))
   Plan { parts, berths: survey.conditions(harbor, patterns) }
 }
 
 pub fn Plan.alone(harbor: Harbor, candidates: [Breakwater], trial: Trial) -> Plan {
+  claim is_just(result, trial)
+  claim result.parts[0].length == trial.breakwater.length(harbor.chart, harbor.sizes.cell)
+  claim if trial.is_sound(harbor, candidates) {
+    result.parts[0].is_of(harbor, candidates)
+      and leave_open(result.parts, harbor)
+      and result.is_solved(harbor)
+  }
+
   Trial { breakwater, berths } = trial
   place = candidates.find(breakwater) else panic("only candidates are tried")
   length = breakwater.length(harbor.chart, harbor.sizes.cell)
@@ -37,17 +81,47 @@ pub fn Plan.name(self) -> Text { @parts.map(part => part.breakwater.name).join("
 
 pub fn total_length(parts: [Part]) -> Extent { Extent.units(parts.sum(part => part.length.units)) }
 
+spec fn Part.covers(self, cell: Cell) -> Bool { @breakwater.cells().has(cell) }
+
+// Water that the parts cover has become the shore of the first that does, and all else is as it
+// was.
+spec fn is_built_at(built: Chart, parts: [Part], chart: Chart, cell: Cell) -> Bool {
+  if chart.is_water(cell) and any part in parts { part.covers(cell) } {
+    built.shore_at(cell) is some(shore) and any index, part in parts {
+      part.covers(cell)
+        and identical(shore.reflection, part.breakwater.reflection)
+        and every earlier in parts[..index] { not earlier.covers(cell) }
+    }
+  } else {
+    identical(built.shore_at(cell), chart.shore_at(cell))
+  }
+}
+
 // Returns the chart with the parts added. A cell that they share reflects as the first of them
 // does.
 pub fn built_on(parts: [Part], chart: Chart) -> Chart {
+  claim result.area() == chart.area()
+  claim if parts.size == 1 { identical(result, parts[0].breakwater.built_on(chart)) }
+  claim every cell: Cell { is_built_at(result, parts, chart, cell) }
+
   var built = chart
-  for part in parts { built = part.breakwater.built_on(built) }
+  for index, part in parts {
+    invariant built.area() == chart.area()
+    invariant if index == 0 { identical(built, chart) }
+    invariant if index == 1 { identical(built, parts[0].breakwater.built_on(chart)) }
+    invariant every cell: Cell { is_built_at(built, parts[..index], chart, cell) }
+
+    built = part.breakwater.built_on(built)
+  }
+
   built
 }
 
 // Lower is better: the most calm berths, then the shortest, then the fewest spoiled, then the
 // mildest worst berth, then the earlier candidate.
 pub fn Plan.rank(self, today: [Condition]) -> (Int, Extent, Int, Meters, List<Int>) {
+  claim result.0 == -calm_count(@berths)
+
   (
     -calm_count(@berths),
     total_length(@parts),

@@ -2,8 +2,8 @@
 import parallel
 import ./breakwater { Breakwater }
 import ./harbor { Harbor }
-import ./plan { Part, Plan, built_on, total_length }
-import ./study { Study, calm_count }
+import ./plan { Part, Plan, built_on, leave_open, total_length }
+import ./study { Study, Trial, calm_count }
 import ./survey { Condition }
 import ./units { Length }
 
@@ -14,9 +14,65 @@ pub data Planner {
   budget: Length,
 }
 
+spec fn Planner.has_candidates(self, parts: [Part]) -> Bool {
+  every part in parts { part.is_of(@harbor, @candidates) }
+}
+
+// It's one or more of the candidates, is within the budget, and cuts no berth off. Its berths were
+// solved with all of it in place.
+spec fn Planner.is_sound(self, given: Plan) -> Bool {
+  not given.parts.is_empty()
+    and @has_candidates(given.parts)
+    and given.parts.sum(part => part.length.units) * 100 <= @budget.units
+    and leave_open(given.parts, @harbor)
+    and given.is_solved(@harbor)
+}
+
+spec fn Planner.are_sound(self, plans: [Plan]) -> Bool {
+  every each in plans { @is_sound(each) }
+}
+
+// With any one of several parts left out, fewer berths are calm.
+spec fn Planner.needs_each_part(self, whole: Plan) -> Bool {
+  whole.parts.size == 1 or every index in 0..whole.parts.size {
+    any rest: Plan {
+      identical(rest.parts[..], whole.parts[..index] + whole.parts[index + 1..])
+        and rest.is_solved(@harbor)
+        and calm_count(rest.berths) < calm_count(whole.berths)
+    }
+  }
+}
+
+spec fn Planner.is_over_budget(self, trial: Trial) -> Bool {
+  trial.breakwater.length(@harbor.chart, @harbor.sizes.cell).units * 100 > @budget.units
+}
+
 // Returns the plan to recommend, then the best that was tried and is shorter, and so on, while they
 // give more calm berths than today.
 pub fn Planner.plans(self, alone: Study) -> List<Plan> {
+  proved require alone.is_of(@harbor, @candidates)
+  proved require survey.are_conditions_on(@today, @harbor, @harbor.chart)
+
+  claim if succeeds { @are_sound(result) }
+  claim if succeeds {
+    every each in result { calm_count(each.berths) > calm_count(@today) }
+  }
+
+  claim if succeeds and result.first() is some(best) { @needs_each_part(best) }
+
+  // No candidate that fits the budget gives more calm berths alone than following the advice does.
+  claim if succeeds {
+    advised = if result.first() is some(best) {
+      calm_count(best.berths)
+    } else {
+      calm_count(@today)
+    }
+
+    every trial in alone.ranked {
+      @is_over_budget(trial) or calm_count(trial.berths) <= advised
+    }
+  }
+
   var tried = @rounds(@singles(alone))
   best_of_rounds = copy tried.min_by(each => each.rank(@today)) else return []
   best = @trimmed(best_of_rounds, edit tried)
@@ -25,6 +81,13 @@ pub fn Planner.plans(self, alone: Study) -> List<Plan> {
 
 // Returns the first round's plans, which the study has solved already.
 fn Planner.singles(self, alone: Study) -> List<Plan> {
+  proved require alone.is_of(@harbor, @candidates)
+
+  claim @are_sound(result)
+  claim every trial in alone.ranked {
+    @is_over_budget(trial) or any single in result { identical(single.berths, trial.berths) }
+  }
+
   alone.ranked
     .map(trial => Plan.alone(@harbor, @candidates, trial))
     .filter(each => @affords(each.parts))
@@ -36,11 +99,25 @@ const plans_extended = 10
 // Returns the plans that the rounds try. Only the first round's breakwaters are added, since a
 // candidate that's over budget or cuts a berth off does so in any plan.
 fn Planner.rounds(self, singles: [Plan]) -> List<Plan> {
+  proved require @are_sound(singles)
+
+  claim if succeeds { @are_sound(result) }
+  claim if succeeds {
+    every single in singles {
+      any each in result { identical(each, single) }
+    }
+  }
+
   parts = singles.flat_map(single => single.parts)
   var tried = copy singles, round = @ranked(singles)
   while round.first() is some(best) {
+    invariant @are_sound(tried) and @are_sound(round)
+    invariant every single in singles {
+      any each in tried { identical(each, single) }
+    }
+
     calm_before = calm_count(best.berths)
-    round = @ranked(@try_each(extensions(round.first_items(plans_extended), parts)))
+    round = @ranked(@try_each(@extensions(round.first_items(plans_extended), parts)))
     tried.extend(round)
     if round.all(each => calm_count(each.berths) <= calm_before) { break }
   }
@@ -49,7 +126,11 @@ fn Planner.rounds(self, singles: [Plan]) -> List<Plan> {
 }
 
 // Adds each of the parts to each plan that lacks it. What two plans lead to is proposed once.
-fn extensions(plans: [Plan], parts: [Part]) -> List<List<Part>> {
+fn Planner.extensions(self, plans: [Plan], parts: [Part]) -> List<List<Part>> {
+  proved require @are_sound(plans), @has_candidates(parts)
+
+  claim every proposal in result { not proposal.is_empty() and @has_candidates(proposal) }
+
   var proposals = List<List<Part>>(), seen = Set<List<Int>>()
   for base in plans {
     for added in parts {
@@ -64,6 +145,10 @@ fn extensions(plans: [Plan], parts: [Part]) -> List<List<Part>> {
 
 // Returns a plan for each proposal that's within the budget and cuts no berth off.
 fn Planner.try_each(self, proposals: [List<Part>]) -> List<Plan> {
+  proved require every parts in proposals { not parts.is_empty() and @has_candidates(parts) }
+
+  claim if succeeds { @are_sound(result) }
+
   allowed = parallel.filter(proposals, parts => @affords(parts) and @has_room_for(parts))
   parallel.map(allowed, parts => Plan.new(@harbor, parts))
 }
@@ -71,15 +156,29 @@ fn Planner.try_each(self, proposals: [List<Part>]) -> List<Plan> {
 fn Planner.affords(self, parts: [Part]) -> Bool { total_length(parts).units * 100 <= @budget.units }
 
 fn Planner.has_room_for(self, parts: [Part]) -> Bool {
+  claim result == leave_open(parts, @harbor)
+
   @harbor.berths_cut_off(built_on(parts, @harbor.chart)).is_empty()
 }
 
 // Leaves out breakwaters one at a time, while that gives a better plan, and adds the plans that it
 // tries to `tried`.
 fn Planner.trimmed(self, start: Plan, edit tried: List<Plan>) -> Plan {
+  proved require @is_sound(start), @are_sound(tried)
+
+  claim if succeeds {
+    @is_sound(result) and @are_sound(tried) and @needs_each_part(result)
+  }
+
+  claim if succeeds { calm_count(result.berths) >= calm_count(start.berths) }
+
   var best = copy start
   while best.parts.size > 1 {
-    smaller = parallel.filled_by(best.parts.size, index => @without(best, index))
+    invariant @is_sound(best) and @are_sound(tried)
+    invariant calm_count(best.berths) >= calm_count(start.berths)
+
+    indexes = List.filled_by(best.parts.size, index => index)
+    smaller = parallel.map(indexes, index => @without(best, index))
     tried.extend(smaller)
     rival = smaller.min_by(each => each.rank(@today)) else panic("there's a part to leave out")
 
@@ -93,13 +192,39 @@ fn Planner.trimmed(self, start: Plan, edit tried: List<Plan>) -> Plan {
 
 // What's left needs no check, since it's shorter and leaves more water.
 fn Planner.without(self, whole: Plan, index: Int) -> Plan {
-  Plan.new(@harbor, whole.parts[..index] + whole.parts[index + 1..])
+  proved require @is_sound(whole), whole.parts.size > 1, 0 <= index < whole.parts.size
+
+  claim if succeeds {
+    identical(result.parts[..], whole.parts[..index] + whole.parts[index + 1..])
+      and @is_sound(result)
+  }
+
+  parts = whole.parts[..index] + whole.parts[index + 1..]
+  rest = Plan.new(@harbor, parts)
+  prove leave_open(parts, @harbor) by {
+    @harbor.stays_open(built_on(whole.parts, @harbor.chart), built_on(parts, @harbor.chart))
+  }
+
+  rest
 }
 
 fn Planner.ranked(self, plans: [Plan]) -> List<Plan> { plans.sorted_by(each => each.rank(@today)) }
 
 // Keeps each of the plans that gains a calm berth and is shorter than all those before it.
 fn ever_shorter(best_first: [Plan], today: [Condition]) -> List<Plan> {
+  claim every each in result {
+    any given in best_first { identical(given, each) }
+      and calm_count(each.berths) > calm_count(today)
+  }
+
+  claim if best_first.first() is some(best) {
+    if calm_count(best.berths) > calm_count(today) {
+      not result.is_empty() and identical(result[0], best)
+    } else {
+      result.is_empty()
+    }
+  }
+
   var kept = List<Plan>()
   for each in best_first {
     if calm_count(each.berths) <= calm_count(today) { break }

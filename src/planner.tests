@@ -14,7 +14,8 @@ test "a plan is listed only if it gains, and is shorter than the better ones" {
 
 test "a proposal keeps the candidates' order, has none twice, and is made once" {
   plans = [plan_of([1, 3], 2, []), plan_of([0, 3], 2, [])]
-  proposals = extensions(plans, plan_of([3, 2, 1, 0], 2, []).parts)
+  planner = Planner { harbor: harbor_file.parse(cove).harbor, today: [], candidates: [], budget: 1 }
+  proposals = planner.extensions(plans, plan_of([3, 2, 1, 0], 2, []).parts)
   expect proposals.map(parts => "{parts.map(part => part.place)}")
     == ["[1, 2, 3]", "[0, 1, 3]", "[0, 2, 3]"]
 }

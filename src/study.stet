@@ -36,7 +36,7 @@ spec fn leaves_open(harbor: Harbor, breakwater: Breakwater) -> Bool {
 }
 
 // It's one of the candidates, it cuts no berth off, and its berths were solved with it in place.
-spec fn Trial.is_sound(self, harbor: Harbor, candidates: [Breakwater]) -> Bool {
+pub spec fn Trial.is_sound(self, harbor: Harbor, candidates: [Breakwater]) -> Bool {
   any candidate in candidates { identical(candidate, @breakwater) }
     and leaves_open(harbor, @breakwater)
     and survey.are_conditions_on(@berths, harbor, @breakwater.built_on(harbor.chart))

@@ -206,3 +206,45 @@ proof fn route_leaves_own(
     route_leaves_own(chart, width, moored, others, own, positions[0], positions[1..])
   }
 }
+
+// A way out is still one if some of the land turns to water.
+pub proof fn leaves_by_more_water(before: Chart, after: Chart, width: Int, moored: [Cell]) {
+  require after.area() == before.area()
+  require every cell: Cell {
+    if before.is_water(cell) { after.is_water(cell) }
+  }
+
+  claim every cell: Cell {
+    if has_way_out(before, width, moored, cell) { has_way_out(after, width, moored, cell) }
+  }
+
+  prove every start: Cell, route: Route {
+    if leads_out(before, width, moored, start, route.positions) {
+      leads_out(after, width, moored, start, route.positions)
+    }
+  } by {
+    route_stays_afloat(before, after, width, moored, start, route.positions)
+  }
+}
+
+proof fn route_stays_afloat(
+  before: Chart,
+  after: Chart,
+  width: Int,
+  moored: [Cell],
+  start: Cell,
+  positions: [Cell],
+) {
+  require after.area() == before.area()
+  require every cell: Cell {
+    if before.is_water(cell) { after.is_water(cell) }
+  }
+
+  claim if leads_out(before, width, moored, start, positions) {
+    leads_out(after, width, moored, start, positions)
+  }
+
+  if positions.size > 0 {
+    route_stays_afloat(before, after, width, moored, positions[0], positions[1..])
+  }
+}
