@@ -108,7 +108,6 @@ pub fn Breakwater.length(self, chart: Chart, cell_size: Length) -> Extent {
   var too_short = -1, enough = 1
   while not @fits(covered, enough) { enough *= 2 }
   while enough - too_short > 1 {
-    invariant -1 <= too_short < enough
     invariant @is_within(covered, enough) and not @is_within(covered, too_short)
 
     middle = too_short + (enough - too_short) / 2

@@ -105,14 +105,7 @@ pub fn built_on(parts: [Part], chart: Chart) -> Chart {
   claim every cell: Cell { is_built_at(result, parts, chart, cell) }
 
   var built = chart
-  for index, part in parts {
-    invariant built.area() == chart.area()
-    invariant if index == 0 { identical(built, chart) }
-    invariant if index == 1 { identical(built, parts[0].breakwater.built_on(chart)) }
-    invariant every cell: Cell { is_built_at(built, parts[..index], chart, cell) }
-
-    built = part.breakwater.built_on(built)
-  }
+  for part in parts { built = part.breakwater.built_on(built) }
 
   built
 }

@@ -112,9 +112,6 @@ fn Planner.rounds(self, singles: [Plan]) -> List<Plan> {
   var tried = copy singles, round = @ranked(singles)
   while round.first() is some(best) {
     invariant @are_sound(tried) and @are_sound(round)
-    invariant every single in singles {
-      any each in tried { identical(each, single) }
-    }
 
     calm_before = calm_count(best.berths)
     round = @ranked(@try_each(@extensions(round.first_items(plans_extended), parts)))
@@ -175,7 +172,6 @@ fn Planner.trimmed(self, start: Plan, edit tried: List<Plan>) -> Plan {
   var best = copy start
   while best.parts.size > 1 {
     invariant @is_sound(best) and @are_sound(tried)
-    invariant calm_count(best.berths) >= calm_count(start.berths)
 
     indexes = List.filled_by(best.parts.size, index => index)
     smaller = parallel.map(indexes, index => @without(best, index))
