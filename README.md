@@ -22,12 +22,46 @@ bound on the error: a berth that isn't close can turn out rough too.
 
 | Option | |
 |-|-|
+| `--budget METERS` | Plans several breakwaters, up to this length in all |
 | `--each-sea` | A map for each sea, in place of one with the highest wave of them all |
-| `--show NAME` | Maps this candidate, in place of the recommended one |
+| `--show NAME` | Maps this candidate alone, in place of what's recommended |
 | `--all` | Lists every arm that a search tries, and not just the best five |
 
 It exits with 1 if it refuses the harbor or the name after `--show`, with 2 for a wrong option or a
 file that can't be read, and with 3 if the output can't be written.
+
+## Several breakwaters within a budget
+
+    tmp/calm-berths examples/klippviken.harbor --budget 50
+
+This finds which candidates to build together, with at most 50 m of breakwater. After the
+candidates, it lists the best plan, and then what less would buy, each with the berths that it helps
+or harms:
+
+    arm-54 + arm-260, 45.4 m: 11 of 11 calm
+    arm-54, 22.7 m: 7 of 11 calm
+    arm-212, 11.4 m: 4 of 11 calm
+
+The last map and the advice are for the whole plan:
+
+    Recommended: arm-54 from 26,19 to 33,12 reflects 0.4, 22.7 m
+    Recommended: arm-260 from 47,18 to 40,11 reflects 0.4, 22.7 m
+    Length: 45.4 m of 50 m
+    Calm berths: 11 of 11, up from 3
+    Close to the limit: C D E
+
+A breakwater's length counts only the water that it covers today, allows for its slant, and is
+rounded up to 0.1 m. Breakwaters may touch or cross, and each is paid for in full. The better plan
+has more calm berths, and then is shorter.
+
+**A better plan may go untried.** Each candidate is tried alone. Then each round adds every other
+candidate in turn to the ten best plans of the round before, until a round gains nothing on the last.
+Finally, any breakwater that the best plan doesn't need is left out. So two breakwaters that only
+work together can be missed if neither is among the ten best alone, and a larger budget can even
+lead to a worse plan.
+
+Each round can take ten times as long as a whole run with no budget. The example takes about 10 s
+on four cores, where it takes 1 s without one.
 
 ## The harbor file
 
@@ -122,12 +156,23 @@ Proved:
   candidate is tried.
 - No harbor is refused because the only way out of a berth leads through another.
 - Today's berths are judged on the map as it was read, and a candidate's with that candidate built.
-- The recommended breakwater is one of the candidates, and cuts no berth off. It gives more calm
-  berths than today, and as many as any that was tried. If none is recommended, none of them gives
-  more than today.
-- A berth that goes from calm to rough has a row in that candidate's table, naming it as harmed.
+- With no budget, the recommended breakwater is one of the candidates, and cuts no berth off. It
+  gives more calm berths than today, and as many as any that was tried. If none is recommended, none
+  of them gives more than today.
+- A breakwater's length is exactly the water cells that it covers today, times the cell size and its
+  slant, rounded up to 0.1 m.
+- Every plan that's listed is made of candidates whose lengths add up to no more than the budget.
+  It's judged with all of it built, and a shared cell reflects as the first of its breakwaters does.
+  As a whole it cuts no berth off, by the same rules as a candidate, and it gives more calm berths
+  than today.
+- The first of those plans is the recommended one. Leaving out any of its breakwaters gives fewer
+  calm berths.
+- No candidate that fits the budget and leaves the berths open gives more calm berths alone than
+  the recommended plan, or than today if there's none.
+- A berth that goes from calm to rough has a row in that candidate's or plan's table, naming it as
+  harmed.
 - The berths that are picked to be named as close are exactly those that are calm, but above four
-  fifths of the limit, with the recommended breakwater built, or today if there's none.
+  fifths of the limit, with all that's recommended built, or today if there's none.
 - No harbor is accepted with fewer than 10 cells to a wavelength, and no other is refused for short
   waves. The cell size that's asked for is the largest, to the millimeter, that suits every sea.
 - Each arm takes its length and its reflection from the same search. Where it starts, and where that
@@ -146,4 +191,6 @@ Only tested:
   candidates to list and to map, and all the printed maps and text, including the order of the close
   berths and their mark in today's table. Whole reports on random small harbors are compared with
   those of a plain model, src/model.tests, which uses the same solver.
+- Which plans of several breakwaters are tried, the order of a plan's breakwaters, how plans rank,
+  and which shorter ones are listed. These are compared with the same model.
 - The refusals' wording, the exit codes, and that a wide passage doesn't stall a run.

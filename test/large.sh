@@ -37,3 +37,7 @@ height_today() { awk -v berth="$1" '$1 == berth { print $2 }' report; }
 [ "$(height_today B-1)" = "$(height_today B-2)" ] || fail "the mirrored berths differ"
 grep -q '^plug .*ruled out, cuts off B-1 B-2$' report || fail "gaps of 11 m were let through"
 grep -q '^Recommended: shield ' report || fail "the shield isn't recommended"
+
+# The shield covers 121 cells, so it's a whole budget of 121 m.
+"$PROGRAM" large.harbor --budget 121 > report
+grep -q '^Length: 121.0 m of 121 m$' report || fail "the shield isn't planned"
