@@ -57,8 +57,7 @@ has more calm berths, and then is shorter.
 **A better plan may go untried.** Each candidate is tried alone. Then each round adds every other
 candidate in turn to the ten best plans of the round before, until a round gains nothing on the last.
 Finally, any breakwater that the best plan doesn't need is left out. So two breakwaters that only
-work together can be missed if neither is among the ten best alone, and a larger budget can even
-lead to a worse plan.
+work together can be missed if neither is among the ten best alone.
 
 Each round can take ten times as long as a whole run with no budget. The example takes about 10 s
 on four cores, where it takes 1 s without one.
