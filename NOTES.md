@@ -5,19 +5,22 @@ None.
 
 ## Rules that must always hold
 1. A berth is called calm only if it meets my limit in every sea that I listed.
-2. The breakwater that I'm told to build never cuts a berth off from open water.
+2. The breakwater that I'm told to build never cuts a berth off from open water, not even a day
+   berth.
 3. Waves too short for my grid are refused, and the cell size that I'm told to use is accepted.
 4. No candidate that leaves the berths open, and fits my budget if I gave one, gives more calm
    berths alone than what's recommended, and I'm never told to build what gains nothing.
-5. If a candidate or a plan costs me a calm berth, it's listed as harming that berth.
+5. If a candidate or a plan costs me a calm guest berth, it's listed as harming that berth.
 6. The heights are those of the Helmholtz equation for my map, and each shore reflects as
    strongly as I said.
 7. If a boat can leave its berth today without running onto another berth, it still can once I've
    built what I'm told to.
-8. Every berth that following the advice leaves calm, but above four fifths of my limit, is named
-   as close, and no other is.
+8. Every guest berth that following the advice leaves calm, but above four fifths of my limit, is
+   named as close, and no other berth is.
 9. The plan that I'm told to build is within my budget, and as a whole cuts no berth off.
 10. Every breakwater in that plan is needed: leaving out any one gives fewer calm berths.
+11. The waves at a day berth never change what I'm told to build.
+12. A harbor with no `day` line gets the same report as before there were day berths.
 
 ## Other rules
 - Lengths have up to three decimals and run from 0.001 m to 100 km. Periods run from 0.1 to 3600 s.
@@ -51,6 +54,16 @@ None.
   tenth of the limit or more.
 - With `--each-sea`, the maps of seas that share a period are printed together.
 - A breakwater that's built on a berth hides that part of the berth on its map.
+
+## Other rules, with day berths
+- A day berth is neither calm nor rough, so wherever these notes count, rank or list berths by their
+  waves, they mean guest berths. So does the report's `every berth is calm today`.
+- For boats, a day berth is a berth like any other. It has to have a way out, it's named if it's cut
+  off, nothing is built on it, and a clear way out doesn't run onto it.
+- The day berths are named right below today's table, in the order that it would have had them.
+- A `day` line is refused, with its number, if it's empty or has a word that isn't a berth's mark on
+  the map, such as `B-1`. Marks are set apart by spaces, and may be repeated.
+- A harbor is refused if it has no guest berth.
 
 ## Other rules, with a budget
 - A budget is written like any other length. Anything else is a wrong option.
