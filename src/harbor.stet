@@ -17,7 +17,9 @@ pub type Harbor {
   pub readonly sizes: Sizes,
   pub readonly seas: List<Sea> where not it.is_empty(),
   pub readonly chart: Chart,
-  pub readonly berths: List<Berth> where not it.is_empty(),
+  pub readonly berths: List<Berth> where not it.is_empty(),  // all of them, which need a way out
+  pub readonly guests: List<Berth> where not it.is_empty(),  // those whose waves are judged
+  pub readonly day_berths: List<Berth>,  // the rest, where nobody sleeps
   blocked_today: Set<Cell>,  // the berths' cells that have no clear way out
 }
   claim every each in @seas {
@@ -27,7 +29,13 @@ pub type Harbor {
 
 pub data Unreachable { berths: List<Text>, passage: Length }
 
-pub fn Harbor.new(sizes: Sizes, seas: [Sea], chart: Chart, berths: [Berth]) -> Harbor {
+pub fn Harbor.new(
+  sizes: Sizes,
+  seas: [Sea],
+  chart: Chart,
+  berths: [Berth],
+  day_marks: [Char] = [],
+) -> Harbor {
   claim if succeeds {
     result.sizes == sizes
       and identical(result.seas[..], seas)
@@ -52,7 +60,9 @@ pub fn Harbor.new(sizes: Sizes, seas: [Sea], chart: Chart, berths: [Berth]) -> H
   if sea.too_short(seas, sizes.depth, sizes.cell) is some(refusal) { fail refusal }
 
   blocked_today = blocked_cells(chart, sizes.boat_width(), berths)
-  harbor = Harbor { sizes, seas, chart, berths, blocked_today }
+  guests = berths.filter(berth => not day_marks.has(berth.mark))
+  day_berths = berths.filter(berth => day_marks.has(berth.mark))
+  harbor = Harbor { sizes, seas, chart, berths, guests, day_berths, blocked_today }
   stranded = harbor.names_cut_off(chart, blocked_today)
   if not stranded.is_empty() {
     fail Unreachable { berths: stranded, passage: sizes.passage }

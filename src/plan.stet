@@ -10,7 +10,7 @@ import ./units { Extent, Meters }
 // A breakwater of a plan, with its place among the candidates and its length on today's chart.
 pub data Part { place: Int, breakwater: Breakwater, length: Extent }
 
-// Breakwaters in the candidates' order, and how each berth fares with all of them built.
+// Breakwaters in the candidates' order, and how each guest berth fares with all of them built.
 pub data Plan { parts: List<Part>, berths: List<Condition> }
 
 // It's one of the candidates, and has that candidate's length.

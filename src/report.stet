@@ -48,12 +48,14 @@ pub fn berths_today(harbor: Harbor, today: [Condition]) -> Text {
       "rough"
     }
 
-    rows.push([harbor.berths[index].name, "{condition.height} m", condition.sea, verdict])
+    rows.push([harbor.guests[index].name, "{condition.height} m", condition.sea, verdict])
   }
 
   calm = calm_count(today)
+  uncounted = harbor.day_berths.map(berth => berth.name)
   "Calm berths today: {calm} of {today.size}, at a limit of {units.show(harbor.sizes.limit)}\n"
     + unicode.format_table(rows, [:left, :right])
+    + if uncounted.is_empty() { "" } else { "Day berths, not counted: {uncounted.join(" ")}\n" }
 }
 
 // A search may try thousands of arms, so only this many are listed unless all are asked for.
@@ -116,8 +118,8 @@ spec fn lists_losses(
 ) -> Bool {
   every index, after in built {
     if index < today.size and today[index].is_calm and not after.is_calm {
-      index < harbor.berths.size and any row in rows {
-        row.size == 4 and row[0] == "  harms" and row[1] == harbor.berths[index].name
+      index < harbor.guests.size and any row in rows {
+        row.size == 4 and row[0] == "  harms" and row[1] == harbor.guests[index].name
       }
     }
   }
@@ -133,7 +135,7 @@ fn effect_rows(harbor: Harbor, today: [Condition], built: [Condition]) -> List<L
 
       before = today[index]
       if Effect.between(before, after, harbor.sizes.limit) != effect { continue }
-      rows.push(["  {verb}", harbor.berths[index].name, "{before.height} → {after.height} m", note])
+      rows.push(["  {verb}", harbor.guests[index].name, "{before.height} → {after.height} m", note])
     }
   }
 
@@ -168,7 +170,7 @@ pub fn advice(
 fn close_calls(harbor: Harbor, today: [Condition], recommended: Plan?) -> List<Text> {
   spec outcome = if recommended is some(best) { best.berths[..] } else { today }
   claim every name: Text {
-    result.has(name) == any index, berth in harbor.berths {
+    result.has(name) == any index, berth in harbor.guests {
       berth.name == name
         and index < outcome.size
         and outcome[index].is_calm
@@ -178,7 +180,7 @@ fn close_calls(harbor: Harbor, today: [Condition], recommended: Plan?) -> List<T
 
   advised = if recommended is some(best) { best.berths[..] } else { today }
   var names = List<Text>()
-  for index, berth in harbor.berths {
+  for index, berth in harbor.guests {
     if advised[index].is_close(harbor.sizes.limit) { names.push(berth.name) }
   }
 
@@ -212,7 +214,7 @@ fn recommendation(harbor: Harbor, today: [Condition], recommended: Plan?, budget
 
   text.add("Calm berths: {calm_count(best.berths)} of {today.size}, up from {calm_today}\n")
   var spoiled = List<Str>(), still_rough = List<Str>()
-  for index, berth in harbor.berths {
+  for index, berth in harbor.guests {
     if best.berths[index].is_calm { continue }
     if today[index].is_calm { spoiled.push(berth.name) } else { still_rough.push(berth.name) }
   }

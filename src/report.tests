@@ -1,6 +1,6 @@
 import ./grid { Grid }
 import ./harbor_file
-import ./sketches { conditions, cove }
+import ./sketches { conditions, cove, plan_of }
 import ./study { Trial }
 import ./units { Meters }
 
@@ -60,6 +60,36 @@ test "each berth's row has its own name, wave, sea and verdict" {
     C           1.500 m  wind    rough
 
     """
+}
+
+// The cove, with A as a day berth.
+fn cove_with_day_berth() -> Harbor {
+  site = harbor_file.parse(cove).harbor
+  Harbor.new(site.sizes, site.seas, site.chart, site.berths, day_marks: ['A'])
+}
+
+test "a day berth has no row in today's table, and is named below it" {
+  expect berths_today(cove_with_day_berth(), conditions([0.1, 0.3])) == """
+    Calm berths today: 1 of 2, at a limit of 0.2 m
+    berth  highest wave  in sea
+    B           0.100 m  wind    calm
+    C           0.300 m  wind    rough
+    Day berths, not counted: A
+
+    """
+}
+
+test "guest berths that come after a day berth keep their own names" {
+  site = cove_with_day_berth()
+  today = conditions([0.1, 0.3])
+  built = plan_of([0], 2, [0.3, 0.2])
+  expect entry("wall", site, today, built.berths) == """
+    wall: 1 of 2 calm
+      helps  C  0.300 → 0.200 m  now calm
+      harms  B  0.100 → 0.300 m  no longer calm
+
+    """
+  expect advice(site, today, built).ends_with("\nNo longer calm: B\nClose to the limit: C\n")
 }
 
 test "the advice only says that every berth is calm if none is rough" {

@@ -5,7 +5,7 @@ import ./harbor { Harbor }
 import ./survey { Condition }
 import ./units { Meters }
 
-// A candidate that leaves every berth open, and how each berth fares with it.
+// A candidate that leaves every berth open, and how each guest berth fares with it.
 pub data Trial { breakwater: Breakwater, berths: List<Condition> }
 
 pub data Rejection { breakwater: Breakwater, cut_off: List<Text> }
@@ -25,7 +25,7 @@ pub fn spoiled_count(today: [Condition], built: [Condition]) -> Int {
 }
 
 pub fn highest_wave(berths: [Condition]) -> Meters {
-  berths.map(berth => berth.height).max() else panic("a harbor has a berth")
+  berths.map(berth => berth.height).max() else panic("a harbor has a guest berth")
 }
 
 // With the breakwater built, a boat can get from every berth to open water.

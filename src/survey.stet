@@ -1,4 +1,4 @@
-// The waves in each sea, and what they mean for each berth.
+// The waves in each sea, and what they mean for each guest berth.
 import ./chart { Chart }
 import ./drawing { Berth }
 import ./grid { Cell, Grid }
@@ -122,26 +122,26 @@ fn height_at(berth: Berth, pattern: Pattern) -> Meters {
   berth.cells.map(cell => pattern.heights.at(cell)).max() else panic("a berth has a cell")
 }
 
-// Returns the condition of each of the harbor's berths, in their order.
+// Returns the condition of each of the harbor's guest berths, in their order.
 pub fn conditions(harbor: Harbor, solved: [Pattern]) -> List<Condition> {
   // No berth is judged with a sea left out.
   proved require has_every_sea(solved, harbor.seas)
 
-  claim result.size == harbor.berths.size
-  claim every index, berth in harbor.berths {
+  claim result.size == harbor.guests.size
+  claim every index, berth in harbor.guests {
     result[index] == condition(berth, solved, harbor.sizes.limit)
   }
 
-  claim every index, berth in harbor.berths {
+  claim every index, berth in harbor.guests {
     result[index].is_calm == every pattern in solved {
       every cell in berth.cells { pattern.heights.at(cell) <= harbor.sizes.limit }
     }
   }
 
-  harbor.berths.map(berth => condition(berth, solved, harbor.sizes.limit))
+  harbor.guests.map(berth => condition(berth, solved, harbor.sizes.limit))
 }
 
-// This is how the harbor's berths fare in its seas, with the land as it is on this chart.
+// This is how the harbor's guest berths fare in its seas, with the land as it is on this chart.
 pub spec fn are_conditions_on(berths: [Condition], harbor: Harbor, chart: Chart) -> Bool {
   opaque
 

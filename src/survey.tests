@@ -15,6 +15,14 @@ test "one rough cell in one sea spoils a berth, and a wave at the limit doesn't"
   expect condition(berth, solved, 0.201).is_calm
 }
 
+test "only the guest berths are judged" {
+  drawn = sketch(["ABCb"])
+  solved = [row_of("a", [0.1, 9, 0.3, 0.2])]
+  sizes = Sizes { cell: 1, depth: 4, limit: 0.2, passage: 1 }
+  site = Harbor.new(sizes, [solved[0].sea], drawn.chart, drawn.berths, day_marks: ['B'])
+  expect conditions(site, solved).map(berth => berth.height) == [0.1, 0.3, 0.2]
+}
+
 test "each sea gets the pattern that it would get alone" {
   site = harbor_file.parse(cove.replace("map", "sea gale period 4.5 from 250 height 1\nmap")).harbor
   together = patterns(site, site.chart)
