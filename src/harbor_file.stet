@@ -1,7 +1,7 @@
 // Reads a harbor file: one setting on each line, then the word `map`, and then the map.
 import ./breakwater { Breakwater }
 import ./chart { Chart, Reflection, Shore }
-import ./drawing
+import ./drawing { Berth }
 import ./grid { Cell }
 import ./harbor { Harbor, Sizes }
 import ./sea { Bearing, Period, Sea }
@@ -18,6 +18,7 @@ table Keyword | example: Str {
   sea         | "sea ferry period 6 from 225 height 0.3"
   breakwater  | "breakwater mole from 12,30 to 20,34 reflects 0.4"
   search      | "search length 24 every 4 reflects 0.4"
+  day         | "day C D E"
 }
 
 pub data HarborFile { harbor: Harbor, candidates: List<Breakwater> }
@@ -28,6 +29,7 @@ type Settings {
   seas: List<Sea> = [],
   breakwaters: List<(Line, Breakwater)> = [],
   searches: List<(Line, Search)> = [],
+  day_words: List<(Line, Text)> = [],
 }
 
 pub fn parse(text: Str) -> HarborFile {
@@ -63,7 +65,8 @@ pub fn parse(text: Str) -> HarborFile {
     if wanted.length < sizes.cell { fail line.mistake("the length is less than one cell") }
   }
 
-  site = Harbor.new(sizes, settings.seas, drawn.chart, drawn.berths)
+  day_marks = settings.day_marks(drawn.berths)
+  site = Harbor.new(sizes, settings.seas, drawn.chart, drawn.berths, day_marks)
   named = settings.breakwaters.map(((_, candidate)) => candidate)
   arms = search.arms(settings.searches.map(((_, wanted)) => wanted), site.chart, sizes.cell)
   HarborFile { harbor: site, candidates: named + arms }
@@ -91,6 +94,25 @@ fn missing(keyword: Keyword) -> Mistake {
 
 fn Settings.size_of(self, keyword: Keyword) -> Length {
   @sizes.get(keyword) else fail missing(keyword)
+}
+
+// Returns each mark that the day lines name, once.
+fn Settings.day_marks(self, berths: [Berth]) -> List<Char> {
+  drawn = Set.of(berths.map(berth => berth.mark))
+  var marks = List<Char>()
+  for (line, word) in @day_words {
+    if word.char_list() is [mark] and drawn.has(mark) {
+      marks.push_unique(mark)
+    } else {
+      fail line.mistake("expected a berth's mark, as it's drawn on the map, but found `{word}`")
+    }
+  }
+
+  if berths.all(berth => marks.has(berth.mark)) {
+    fail Mistake { message: "there's no guest berth, since every berth is a day berth" }
+  }
+
+  marks
 }
 
 fn Settings.add(edit self, line: Line) {
@@ -154,6 +176,7 @@ fn Settings.add(edit self, line: Line) {
 
       @searches.push((line, wanted))
     }
+    (:day, [_, ..]) => for word in words[1..] { @day_words.push((line, word)) }
     else => fail line.mistake("expected a line such as `{keyword.example}`")
   }
 }

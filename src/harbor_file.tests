@@ -78,6 +78,41 @@ test "a search's numbers reach its arms, which come after the named candidates" 
     == search.arms([Search { length, spacing: 10, reflection }], file.harbor.chart, 2)
 }
 
+// Names the day berths and then the guest berths, in a cove that also has a berth b and a second B.
+fn day_and_guest_berths(lines: Str) -> Text {
+  site = parse(lines + cove.replace("#A....", "#A.B.b")).harbor
+  [site.day_berths, site.guests].map(kind => kind.map(berth => berth.name).join(" ")).join(" | ")
+}
+
+test "a day line takes in every patch of its marks, which may be repeated" {
+  expect day_and_guest_berths("") == " | A B-1 B-2 C b"
+  expect day_and_guest_berths("day B\n") == "B-1 B-2 | A C b"
+  expect day_and_guest_berths("day b // B\n") == "b | A B-1 B-2 C"
+  expect day_and_guest_berths("day b C b\n day\tA  C\r\n") == "A C b | B-1 B-2"
+}
+
+test "a day line is refused if it's empty, or has a word that isn't a berth's mark on the map" {
+  expect refusal("day A\nday{each("", " // B")}\n" + cove)
+    == "line 2: expected a line such as `day C D E`"
+
+  word = each("b", "D", "B-1", "AB", "A,", "#", ".", "Å", "map")
+  expect refusal("day A\nday C {word} B\n" + cove)
+    == "line 2: expected a berth's mark, as it's drawn on the map, but found `{word}`"
+}
+
+test "a harbor needs a guest berth" {
+  expect refusal(each("day A B C\n", "day C A\nday A B\n") + cove)
+    == "there's no guest berth, since every berth is a day berth"
+  expect refusal("day A A B\n" + cove) == "accepted"
+}
+
+test "a day berth that boats can't reach is refused like any other" {
+  expect parse("day A B\n" + cove.replace("passage 4", "passage 8.001")) fails harbor.Unreachable {
+    berths: ["A", "B"],
+    ..,
+  }
+}
+
 test "a map needs rows and berths" {
   settings = cove.cut_text("map").0
   expect refusal("{settings}map") == "line 9: the map has no rows"
@@ -97,7 +132,7 @@ test "waves too short for the grid are refused" {
 }
 
 test "a damaged file is read or refused, with no panic" (position: u16, new_byte: u8?) {
-  var bytes = concat(["breakwater mole from 5,5 to 8,6 reflects 0.4\n", cove])
+  var bytes = concat(["breakwater mole from 5,5 to 8,6 reflects 0.4\nday A C\n", cove])
   index = Int(position) % bytes.size
   if new_byte is some(byte) { bytes[index] = byte } else { bytes.truncate(index) }
   _ = parse(bytes.utf8_lossy()) catch _ {}
