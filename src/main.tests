@@ -1403,3 +1403,340 @@ test "in bays with many candidates, the plans are the plain model's" with scenar
   // (451).
   check_bay(each(1, 2, 27, 29, 37, 47, 327, 451, 569))
 }
+
+// The day lines start at line 5.
+fn three_walls_with(day_lines: Str) -> Text {
+  three_walls.replace("shore #", "{day_lines}\nshore #")
+}
+
+test "the breakwater is chosen for the guest berths alone" with scenarios {
+  report = """
+    sea   period  from  height  wavelength
+    wind   4.5 s  150°   0.3 m      24.4 m
+
+    Highest wave in any sea, today
+      0         10
+    0 ###############
+    1 #▒A▒░▒▒B▒▒░░C░#
+    2 #▒░░░░▒▒░░░░··#
+    3 #░░░░░░░░░····#
+    4 #D··░░░░░░···E#
+    5 #··░░▒▒▒░░░░░░#
+    6 ###▒▒▒▒▒▒▒▒▒▒##
+    7 ▓▓▓▓▒▒▒▒▒▒▒▒▒▒▒
+    8 ▒▓▓▒▒▒▒▒▒▒▒▒▒▒▒
+      · to 0.15 m   ░ to 0.3 m   ▒ to 0.45 m   ▓ to 0.75 m   █ higher
+
+    Calm berths today: 1 of 3, at a limit of 0.15 m
+    berth  highest wave  in sea
+    C           0.174 m  wind    rough
+    D           0.179 m  wind    rough
+    E           0.098 m  wind    calm
+    Day berths, not counted: A B
+
+    Candidates, best first: 3 solved, 0 ruled out
+
+    east from 12,6 to 10,4 reflects 0.4: 2 of 3 calm
+      helps  C  0.174 → 0.104 m  now calm
+
+    west from 3,6 to 5,6 reflects 0.4: 2 of 3 calm
+      helps  D  0.179 → 0.139 m  now calm
+      helps  E  0.098 → 0.064 m
+      harms  C  0.174 → 0.230 m
+
+    reef from 4,8 to 9,8 reflects 0.4: 1 of 3 calm
+      helps  D  0.179 → 0.097 m  now calm
+      harms  C  0.174 → 0.192 m
+      harms  E  0.098 → 0.152 m  no longer calm
+
+    Highest wave in any sea, with east (●)
+      0         10
+    0 ###############
+    1 #▒A░░░▒B░░░·C·#
+    2 #▒░░░░░░░░····#
+    3 #░░░░░░░░░····#
+    4 #D··░░░░░░●··E#
+    5 #··░░▒▒▒░░▒●··#
+    6 ###▒▒▒▒▒▒▒▒▒●##
+    7 ▒▓▓▒▒▒▒▒▒▒▒▒▒▒▒
+    8 ▒▒▒▒▒▒▒▒░░▒▒▒▒▒
+      · to 0.15 m   ░ to 0.3 m   ▒ to 0.45 m   ▓ to 0.75 m   █ higher
+
+    Recommended: east from 12,6 to 10,4 reflects 0.4
+    Calm berths: 2 of 3, up from 1
+    Still rough: D
+
+    """
+  expect_report(three_walls_with("day A B"), report)
+}
+
+test "a plan is chosen for the guest berths alone" with scenarios {
+  report = """
+    sea   period  from  height  wavelength
+    wind   4.5 s  150°   0.3 m      24.4 m
+
+    Highest wave in any sea, today
+      0         10
+    0 ###############
+    1 #▒A▒░▒▒B▒▒░░C░#
+    2 #▒░░░░▒▒░░░░··#
+    3 #░░░░░░░░░····#
+    4 #D··░░░░░░···E#
+    5 #··░░▒▒▒░░░░░░#
+    6 ###▒▒▒▒▒▒▒▒▒▒##
+    7 ▓▓▓▓▒▒▒▒▒▒▒▒▒▒▒
+    8 ▒▓▓▒▒▒▒▒▒▒▒▒▒▒▒
+      · to 0.15 m   ░ to 0.3 m   ▒ to 0.45 m   ▓ to 0.75 m   █ higher
+
+    Calm berths today: 1 of 4, at a limit of 0.15 m
+    berth  highest wave  in sea
+    B           0.355 m  wind    rough
+    C           0.174 m  wind    rough
+    D           0.179 m  wind    rough
+    E           0.098 m  wind    calm
+    Day berths, not counted: A
+
+    Candidates, best first: 3 solved, 0 ruled out
+
+    east from 12,6 to 10,4 reflects 0.4, 8.5 m: 2 of 4 calm
+      helps  C  0.174 → 0.104 m  now calm
+      helps  B  0.355 → 0.299 m
+
+    west from 3,6 to 5,6 reflects 0.4, 6.0 m: 2 of 4 calm
+      helps  D  0.179 → 0.139 m  now calm
+      helps  B  0.355 → 0.324 m
+      helps  E  0.098 → 0.064 m
+      harms  C  0.174 → 0.230 m
+
+    reef from 4,8 to 9,8 reflects 0.4, 12.0 m: 2 of 4 calm
+      helps  B  0.355 → 0.119 m  now calm
+      helps  D  0.179 → 0.097 m  now calm
+      harms  C  0.174 → 0.192 m
+      harms  E  0.098 → 0.152 m  no longer calm
+
+    Plans within 26.5 m, best first
+
+    east + reef, 20.5 m: 4 of 4 calm
+      helps  B  0.355 → 0.061 m  now calm
+      helps  C  0.174 → 0.014 m  now calm
+      helps  D  0.179 → 0.101 m  now calm
+      helps  E  0.098 → 0.011 m
+
+    west + east, 14.5 m: 3 of 4 calm
+      helps  C  0.174 → 0.107 m  now calm
+      helps  D  0.179 → 0.138 m  now calm
+      helps  B  0.355 → 0.273 m
+
+    west, 6.0 m: 2 of 4 calm
+      helps  D  0.179 → 0.139 m  now calm
+      helps  B  0.355 → 0.324 m
+      helps  E  0.098 → 0.064 m
+      harms  C  0.174 → 0.230 m
+
+    Highest wave in any sea, with east + reef (●)
+      0         10
+    0 ###############
+    1 #░A····B····C·#
+    2 #░············#
+    3 #·············#
+    4 #D········●··E#
+    5 #···░░···░░●··#
+    6 ###░░░░··░░▒●##
+    7 ▒▒▒░░░░··░▒▒▒▒▒
+    8 ▒▒░░●●●●●●▒▒▒▒▒
+      · to 0.15 m   ░ to 0.3 m   ▒ to 0.45 m   ▓ to 0.75 m   █ higher
+
+    Recommended: east from 12,6 to 10,4 reflects 0.4, 8.5 m
+    Recommended: reef from 4,8 to 9,8 reflects 0.4, 12.0 m
+    Length: 20.5 m of 26.5 m
+    Calm berths: 4 of 4, up from 1
+
+    """
+  expect_report(three_walls_with("day A"), report, "--budget 26.5")
+}
+
+test "a day berth that loses its calm isn't named or counted" with scenarios {
+  report = """
+    sea   period  from  height  wavelength
+    wind   4.5 s  150°   0.3 m      24.4 m
+
+    Highest wave in any sea, today
+      0         10
+    0 ###############
+    1 #▒A▒░▒▒B▒▒░░C░#
+    2 #▒░░░░▒▒░░░░··#
+    3 #░░░░░░░░░····#
+    4 #D··░░░░░░···E#
+    5 #··░░▒▒▒░░░░░░#
+    6 ###▒▒▒▒▒▒▒▒▒▒##
+    7 ▓▓▓▓▒▒▒▒▒▒▒▒▒▒▒
+    8 ▒▓▓▒▒▒▒▒▒▒▒▒▒▒▒
+      · to 0.15 m   ░ to 0.3 m   ▒ to 0.45 m   ▓ to 0.75 m   █ higher
+
+    Calm berths today: 0 of 4, at a limit of 0.15 m
+    berth  highest wave  in sea
+    A           0.344 m  wind    rough
+    B           0.355 m  wind    rough
+    C           0.174 m  wind    rough
+    D           0.179 m  wind    rough
+    Day berths, not counted: E
+
+    Candidates, best first: 3 solved, 0 ruled out
+
+    reef from 4,8 to 9,8 reflects 0.4: 3 of 4 calm
+      helps  A  0.344 → 0.150 m  now calm
+      helps  B  0.355 → 0.119 m  now calm
+      helps  D  0.179 → 0.097 m  now calm
+      harms  C  0.174 → 0.192 m
+
+    east from 12,6 to 10,4 reflects 0.4: 1 of 4 calm
+      helps  C  0.174 → 0.104 m  now calm
+      helps  A  0.344 → 0.319 m
+      helps  B  0.355 → 0.299 m
+
+    west from 3,6 to 5,6 reflects 0.4: 1 of 4 calm
+      helps  D  0.179 → 0.139 m  now calm
+      helps  A  0.344 → 0.168 m
+      helps  B  0.355 → 0.324 m
+      harms  C  0.174 → 0.230 m
+
+    Highest wave in any sea, with reef (●)
+      0         10
+    0 ###############
+    1 #░A····B··░░C░#
+    2 #░··········░░#
+    3 #·············#
+    4 #D···········E#
+    5 #·········░░░░#
+    6 ###░░░···░░▒▒##
+    7 ▒▒▒░░░···░▒▒▒▒▒
+    8 ▒▒▒░●●●●●●▒▒▒▒▒
+      · to 0.15 m   ░ to 0.3 m   ▒ to 0.45 m   ▓ to 0.75 m   █ higher
+
+    Recommended: reef from 4,8 to 9,8 reflects 0.4
+    Calm berths: 3 of 4, up from 0
+    Still rough: C
+    Close to the limit: A
+
+    """
+  expect_report(three_walls_with("day E"), report)
+}
+
+test "day berths are named in the table's order, and keep their marks on the maps" with scenarios {
+  report = """
+    sea   period  from  height  wavelength
+    wind   4.5 s  150°   0.3 m      24.4 m
+
+    Highest wave in any sea, today
+      0         10
+    0 ###############
+    1 #▒A▒░▒▒B▒▒░░a░#
+    2 #▒░░░░▒▒░░░░··#
+    3 #░░░░░░░░░····#
+    4 #B··░░░░░░···E#
+    5 #··░░▒▒▒░░░░░░#
+    6 ###▒▒▒▒▒▒▒▒▒▒##
+    7 ▓▓▓▓▒▒▒▒▒▒▒▒▒▒▒
+    8 ▒▓▓▒▒▒▒▒▒▒▒▒▒▒▒
+      · to 0.15 m   ░ to 0.3 m   ▒ to 0.45 m   ▓ to 0.75 m   █ higher
+
+    Calm berths today: 1 of 2, at a limit of 0.15 m
+    berth  highest wave  in sea
+    A           0.344 m  wind    rough
+    E           0.098 m  wind    calm
+    Day berths, not counted: B-1 B-2 a
+
+    Candidates, best first: 3 solved, 0 ruled out
+
+    west from 3,6 to 5,6 reflects 0.4: 1 of 2 calm
+      helps  A  0.344 → 0.168 m
+      helps  E  0.098 → 0.064 m
+
+    east from 12,6 to 10,4 reflects 0.4: 1 of 2 calm
+      helps  A  0.344 → 0.319 m
+
+    reef from 4,8 to 9,8 reflects 0.4: 1 of 2 calm
+      helps  A  0.344 → 0.150 m  now calm
+      harms  E  0.098 → 0.152 m  no longer calm
+
+    Highest wave in any sea, with east (●)
+      0         10
+    0 ###############
+    1 #▒A░░░▒B░░░·a·#
+    2 #▒░░░░░░░░····#
+    3 #░░░░░░░░░····#
+    4 #B··░░░░░░●··E#
+    5 #··░░▒▒▒░░▒●··#
+    6 ###▒▒▒▒▒▒▒▒▒●##
+    7 ▒▓▓▒▒▒▒▒▒▒▒▒▒▒▒
+    8 ▒▒▒▒▒▒▒▒░░▒▒▒▒▒
+      · to 0.15 m   ░ to 0.3 m   ▒ to 0.45 m   ▓ to 0.75 m   █ higher
+
+    No breakwater is recommended: no candidate gives more calm berths and leaves all open.
+
+    """
+  expect_report(
+    three_walls_with("day a B\nday B  // the fuel dock").replace("C.#", "a.#").replace("#D", "#B"),
+    report,
+    "--show east",
+  )
+}
+
+test "no breakwater is needed if the guest berths are calm" with scenarios {
+  report = """
+    sea   period  from  height  wavelength
+    wind   4.5 s  150°   0.3 m      24.4 m
+
+    Highest wave in any sea, today
+      0         10
+    0 ###############
+    1 #▒A▒░▒▒B▒▒░░C░#
+    2 #▒░░░░▒▒░░░░··#
+    3 #░░░░░░░░░····#
+    4 #D··░░░░░░···E#
+    5 #··░░▒▒▒░░░░░░#
+    6 ###▒▒▒▒▒▒▒▒▒▒##
+    7 ▓▓▓▓▒▒▒▒▒▒▒▒▒▒▒
+    8 ▒▓▓▒▒▒▒▒▒▒▒▒▒▒▒
+      · to 0.15 m   ░ to 0.3 m   ▒ to 0.45 m   ▓ to 0.75 m   █ higher
+
+    Calm berths today: 1 of 1, at a limit of 0.15 m
+    berth  highest wave  in sea
+    E           0.098 m  wind    calm
+    Day berths, not counted: A B C D
+
+    Candidates, best first: 3 solved, 0 ruled out
+
+    west from 3,6 to 5,6 reflects 0.4: 1 of 1 calm
+      helps  E  0.098 → 0.064 m
+
+    east from 12,6 to 10,4 reflects 0.4: 1 of 1 calm
+      no berth changes much
+
+    reef from 4,8 to 9,8 reflects 0.4: 0 of 1 calm
+      harms  E  0.098 → 0.152 m  no longer calm
+
+    No breakwater is needed: every berth is calm today.
+
+    """
+  expect_report(three_walls_with("day D C B A"), report)
+}
+
+test "a wrong day line is refused with its number, and so is a harbor with no guest berth"
+    with scenarios {
+  (text, message) = each(
+    (
+      three_walls_with("day A b"),
+      "line 5: expected a berth's mark, as it's drawn on the map, but found `b`",
+    ),
+    (
+      three_walls_with("day A\nday B-1").replace("C.#", "a.#").replace("#D", "#B"),
+      "line 6: expected a berth's mark, as it's drawn on the map, but found `B-1`",
+    ),
+    (
+      three_walls_with("day A B C\nday D E"),
+      "there's no guest berth, since every berth is a day berth",
+    ),
+  )
+  with_harbor(text, () => { expect run_command("harbor") == refusal(message) })
+}
