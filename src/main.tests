@@ -1740,3 +1740,92 @@ test "a wrong day line is refused with its number, and so is a harbor with no gu
   )
   with_harbor(text, () => { expect run_command("harbor") == refusal(message) })
 }
+
+test "with day berths, the report on any small harbor is the plain model's" (seed: u32)
+    with scenarios {
+  set_time_limit(120s)
+  var rng = random.new(seed)
+  var site = if rng.below(2) == 0 {
+    model.random_site(edit rng)
+  } else {
+    model.random_basin(edit rng)
+  }
+
+  site.name_day_berths(edit rng)
+  budget: Length? = if rng.below(2) == 0 { none } else { Length.units(500 * (1 + rng.below(60))) }
+  with_harbor("", () => { _ = checked_report(site, budget) })
+}
+
+test "in bays with many candidates and day berths, the plans are the plain model's" with scenarios {
+  set_time_limit(120s)
+  with_harbor("", () => {
+    printed = List.filled_by(4, seed => {
+      var rng = random.new(u32(seed + 1)), site = model.random_bay(edit rng)
+      site.name_day_berths(edit rng)
+      checked_report(site, 12)
+    })
+
+    // At least one of them leads to a plan of several breakwaters.
+    expect printed.any(report => report.contains(" + wall"))
+  })
+}
+
+// Leaves out the maps, and the line that names the day berths.
+fn without_marks(printed: Str) -> List<Str> {
+  printed.lines()
+    .filter(line => line != "" and not line[0].is_digit() and not line.starts_with("Day berths"))
+}
+
+// None of these walls is in any boat's way, so only the waves could tell the two harbors apart.
+test "whichever berths are day berths, the findings are those with their letters rubbed out"
+    with scenarios {
+  set_time_limit(120s)
+  chosen = each(1..31)
+  letters =
+    [0, 1, 2, 3, 4].filter(bit => ((chosen >> bit) & 1) == 1).map(bit => "ABCDE"[bit..bit + 1])
+  var rubbed_out: Text = three_walls
+  for letter in letters { rubbed_out = rubbed_out.replace(letter, ".") }
+
+  with_harbor(three_walls_with("day {letters.join(" ")}"), () => {
+    scenarios.write_file("rubbed-out", rubbed_out)
+    for options in ["", "--budget 26.5"] {
+      run = run_command("harbor {options}")
+      expect run.exit_code == 0
+      expect without_marks(run.stdout) == without_marks(run_command("rubbed-out {options}").stdout)
+    }
+  })
+}
+
+test "a day berth isn't cut off or built on, and is no way out for a guest" with scenarios {
+  bay = """
+    cell 1
+    depth 4
+    limit 0.2
+    passage 2
+    day B C
+    shore # reflects 0.5
+    sea wind period 5 from 180 height 0.3
+    breakwater mole from 4,5 to 8,5 reflects 0.4
+    breakwater pen from 8,1 to 10,3 reflects 0.4
+    breakwater pier from 10,5 to 10,5 reflects 0.4
+    map
+    ############
+    #.A.......C#
+    #..........#
+    #..........#
+    #..........#
+    ####.....BB#
+    ............
+    """
+  with_harbor(bay, () => {
+    expect run_command("harbor").stdout.contains("""
+      mole from 4,5 to 8,5 reflects 0.4: ruled out, cuts off A C
+
+      pen from 8,1 to 10,3 reflects 0.4: ruled out, cuts off C
+
+      pier from 10,5 to 10,5 reflects 0.4: ruled out, cuts off B
+
+      No breakwater is recommended
+      """)
+  })
+}

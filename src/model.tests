@@ -17,6 +17,7 @@ pub type Site {
   seas: List<Sea>,
   walls: List<Wall>,
   marks: Grid<Char>,
+  day: List<Char> = [],
 }
 
 fn random_cell(edit rng: random.Rng, area: Area) -> Cell {
@@ -82,6 +83,12 @@ fn random_site_on(edit rng: random.Rng, rows: [Text]) -> Site {
   }
 }
 
+// Makes day berths of one to three marks, which may be the same, or all that there are.
+pub fn Site.name_day_berths(edit self, edit rng: random.Rng) {
+  berths = @berths()
+  @day = List.filled_by(1 + rng.below(3), _ => berths[rng.below(berths.size)])
+}
+
 pub fn Site.file(self) -> Text {
   var lines: List<Text> = ["cell 2", "depth 3", "limit {@limit}", "passage {@passage}"]
   lines.append(["shore # reflects 0.9", "shore : reflects 0.2"])
@@ -90,6 +97,7 @@ pub fn Site.file(self) -> Text {
   }
 
   for wall in @walls { lines.push("breakwater {wall.title()}") }
+  for marks in @day.chunks(2) { lines.push("day {names(marks)}") }
   (lines + ["map"] + drawn_rows(@marks)).join("\n")
 }
 
@@ -133,6 +141,8 @@ fn Site.cells_of(self, berth: Char) -> List<Cell> {
 fn Site.berths(self) -> List<Char> {
   "ABCDE".char_list().filter(berth => not @cells_of(berth).is_empty())
 }
+
+fn Site.guests(self) -> List<Char> { @berths().filter(berth => not @day.has(berth)) }
 
 // Spreads a boat's positions from all those over the berth, and sees if one lies off the map.
 fn Site.can_leave(self, berth: Char, walls: [Wall], keeps_clear: Bool) -> Bool {
@@ -201,13 +211,17 @@ fn Site.heights(self, walls: [Wall]) -> Grid<Meters> {
 
 fn Site.waves_at_berths(self, walls: [Wall]) -> List<Meters> {
   heights = @heights(walls)
-  @berths()
+  @guests()
     .map(berth => @cells_of(berth).map(cell => heights.at(cell)).max() else panic("it has a cell"))
 }
 
 fn Site.calm_count(self, waves: [Meters]) -> Int { waves.count(wave => wave <= @limit) }
 
 pub fn Site.refusal(self) -> Text? {
+  if @guests().is_empty() {
+    return "there's no guest berth, since every berth is a day berth"
+  }
+
   if @cut_off([]).is_empty() { return none }
   "even today, no passage {units.show(@passage)} wide leads from open water to these berths: "
     + names(@cut_off([]))
@@ -233,7 +247,7 @@ pub fn Site.candidate_maps(self) -> List<(Text, Text)> {
 
 fn Site.effects(self, today: [Meters], built: [Meters]) -> List<Text> {
   var calmed = List<Text>(), eased = List<Text>(), worsened = List<Text>(), spoiled = List<Text>()
-  for index, berth in @berths() {
+  for index, berth in @guests() {
     (before, after) = (today[index], built[index])
     change = "{berth} {before} → {after} m"
     if after <= @limit < before {
@@ -254,7 +268,7 @@ fn Site.effects(self, today: [Meters], built: [Meters]) -> List<Text> {
 // Names the berths that end up rough, out of those that were calm today or those that weren't.
 fn Site.left_rough(self, today: [Meters], built: [Meters], was_calm: Bool) -> List<Char> {
   var rough = List<Char>()
-  for index, berth in @berths() {
+  for index, berth in @guests() {
     if built[index] > @limit and (today[index] <= @limit) == was_calm { rough.push(berth) }
   }
 
@@ -264,7 +278,7 @@ fn Site.left_rough(self, today: [Meters], built: [Meters], was_calm: Bool) -> Li
 // Names the berths that are calm by less than a fifth of the limit.
 fn Site.close_berths(self, waves: [Meters]) -> List<Char> {
   var close = List<Char>()
-  for index, berth in @berths() {
+  for index, berth in @guests() {
     if 0 <= (@limit - waves[index]) * 5 < @limit { close.push(berth) }
   }
 
@@ -359,11 +373,14 @@ pub fn Site.report(self, budget: Length?) -> List<Text> {
   (calm, total) = (@calm_count(today), today.size)
   var lines = @map_rows([])
   lines.push("Calm berths today: {calm} of {total}, at a limit of {units.show(@limit)}")
-  for index, berth in @berths() {
+  for index, berth in @guests() {
     verdict = if today[index] <= @limit { "calm" } else { "rough" }
     warning = if @close_berths(today).has(berth) { ", but close" } else { "" }
     lines.push("{berth} {today[index]} m {verdict}{warning}")
   }
+
+  uncounted = @berths().filter(berth => @day.has(berth))
+  if not uncounted.is_empty() { lines.push("Day berths, not counted: {names(uncounted)}") }
 
   closed = @walls.filter(wall => not @cut_off([wall]).is_empty())
   ranked = @walls
