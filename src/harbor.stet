@@ -43,6 +43,17 @@ pub fn Harbor.new(
       and result.berths == berths
   }
 
+  // A day mark takes in all its patches, and the other berths are guest berths. Both keep their
+  // order.
+  claim if succeeds {
+    result.day_berths == berths.filter(berth => day_marks.has(berth.mark))
+      and result.guests == berths.filter(berth => not day_marks.has(berth.mark))
+  }
+
+  claim if succeeds and day_marks.is_empty() {
+    result.guests == berths and result.day_berths.is_empty()
+  }
+
   claim if succeeds { result.is_open_on(chart) }
 
   // A harbor isn't refused because the only way out of a berth leads through another.

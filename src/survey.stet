@@ -141,6 +141,24 @@ pub fn conditions(harbor: Harbor, solved: [Pattern]) -> List<Condition> {
   harbor.guests.map(berth => condition(berth, solved, harbor.sizes.limit))
 }
 
+// Breakwaters and plans are chosen by these conditions. However high or low the waves are anywhere
+// but at the guest berths, as at a day berth, each has the same height and verdict.
+pub proof fn other_waves_are_ignored(harbor: Harbor, solved: [Pattern], altered: [Pattern]) {
+  require has_every_sea(solved, harbor.seas), has_every_sea(altered, harbor.seas)
+  require altered.size == solved.size
+  require every index, pattern in solved {
+    every berth in harbor.guests {
+      every cell in berth.cells { altered[index].heights.at(cell) == pattern.heights.at(cell) }
+    }
+  }
+
+  claim if conditions(harbor, solved) returns before and conditions(harbor, altered) returns after {
+    every index, berth in before {
+      after[index].height == berth.height and after[index].is_calm == berth.is_calm
+    }
+  }
+}
+
 // This is how the harbor's guest berths fare in its seas, with the land as it is on this chart.
 pub spec fn are_conditions_on(berths: [Condition], harbor: Harbor, chart: Chart) -> Bool {
   opaque
