@@ -62,6 +62,29 @@ work together can be missed if neither is among the ten best alone.
 Each round can take ten times as long as a whole run with no budget. The example takes about 10 s
 on four cores, where it takes 1 s without one.
 
+## Day berths
+
+Nobody sleeps at the fuel dock or where the day boats tie up. Name such berths by their marks,
+anywhere above the map, and you won't pay to calm them:
+
+    day C D E
+
+A day berth is neither calm nor rough. It's in no table or count, and the breakwater or plan is
+chosen for the other berths alone, the *guest berths*. It keeps its mark on the maps, and is named
+below today's table:
+
+    Day berths, not counted: C D E
+
+With that `day` line in the example, `--budget 50` builds 26 m in place of 45.4 m:
+
+    Recommended: island from 27,25 to 38,25 reflects 0.4, 24.0 m
+    Recommended: arm-108 from 8,14 to 8,14 reflects 0.4, 2.0 m
+    Length: 26.0 m of 50 m
+    Calm berths: 8 of 8, up from 3
+    Close to the limit: H J K
+
+Boats still use a day berth, so a breakwater that cuts one off is ruled out, as for any other berth.
+
 ## The harbor file
 
     cell 2        // each character of the map is 2 m square
@@ -89,6 +112,8 @@ on four cores, where it takes 1 s without one.
   kind of shore, which `reflects` from 0 (nothing) to 1 (the whole height of a wave).
 - An ASCII letter or digit is a berth. Repeat it over the cells that the boat covers, since the
   roughest of them counts. Separate patches of one letter become `B-1`, `B-2` and so on.
+- A `day` line lists one or more marks, as they're drawn, so `b` isn't `B`. `day B` covers both `B-1`
+  and `B-2`. You may have several such lines, but at least one berth has to be left for guests.
 - A `breakwater` is a straight candidate between two cells. They're given as `column,row`, counted
   from 0 as on the printed maps.
 - A `search` tries arms of that `length` in eight directions from the shore. Those that run the same
@@ -145,16 +170,19 @@ that a run finishes.
 Proved:
 - Every listed sea is solved for its own period and direction, on the chart that's being judged or
   drawn. Its heights are the solver's, times that sea's height, rounded up to the millimeter.
-- A berth is judged calm exactly if each of its cells meets the limit in every listed sea. Its
+- The guest berths are exactly those whose mark wasn't read from a `day` line, so with no such line
+  they're all the berths. Only they are judged. The waves anywhere else, as at a day berth, change
+  none of the heights and verdicts that a breakwater or a plan is chosen by.
+- A guest berth is judged calm exactly if each of its cells meets the limit in every listed sea. Its
   highest wave is the highest of those, and the sea that's named brings it.
 - A breakwater turns the water cells nearest to its line into shore with its own reflection, and
   changes no other cell.
 - A candidate is tried if, with it built, every berth is still all water, and a square as wide as
   the passage (in whole cells) can float from it to open sea. If that square can leave a berth
   today without taking in a new cell of another berth, it has to be able to still. No other
-  candidate is tried.
+  candidate is tried. All this holds for day berths too.
 - No harbor is refused because the only way out of a berth leads through another.
-- Today's berths are judged on the map as it was read, and a candidate's with that candidate built.
+- Today's guest berths are judged on the map as it was read, and a candidate's with that candidate built.
 - With no budget, the recommended breakwater is one of the candidates, and cuts no berth off. It
   gives more calm berths than today, and as many as any that was tried. If none is recommended, none
   of them gives more than today.
@@ -168,8 +196,8 @@ Proved:
   calm berths.
 - No candidate that fits the budget and leaves the berths open gives more calm berths alone than
   the recommended plan, or than today if there's none.
-- A berth that goes from calm to rough has a row in that candidate's or plan's table, naming it as
-  harmed.
+- A guest berth that goes from calm to rough has a row in that candidate's or plan's table, naming
+  it as harmed.
 - The berths that are picked to be named as close are exactly those that are calm, but above four
   fifths of the limit, with all that's recommended built, or today if there's none.
 - No harbor is accepted with fewer than 10 cells to a wavelength, and no other is refused for short
@@ -184,7 +212,8 @@ Only tested:
 - The wavelengths and the solver: against exact answers for an empty sea, channels, straight shores
   at any bearing and a round island, on random charts that are turned or mirrored, and on those and
   long quays with more sea drawn around them.
-- Reading the file, including which cells are land and which make up each berth.
+- Reading the file, including which cells are land, which make up each berth, and which marks the
+  `day` lines name.
 - Which arms a search proposes, against a plain search on random maps.
 - Adding up the calm berths, breaking ties, naming the berths that are cut off, choosing which
   candidates to list and to map, and all the printed maps and text, including the order of the close
@@ -192,4 +221,6 @@ Only tested:
   those of a plain model, src/model.tests, which uses the same solver.
 - Which plans of several breakwaters are tried, the order of a plan's breakwaters, how plans rank,
   and which shorter ones are listed. These are compared with the same model.
+- That the whole report ignores the waves at day berths, ties included: against the same model, and
+  against one harbor with their letters rubbed out. Whole reports with no `day` line are tested too.
 - The refusals' wording, the exit codes, and that a wide passage doesn't stall a run.
