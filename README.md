@@ -163,61 +163,71 @@ by 800. Each candidate costs that again, and they're solved on all cores at once
 
 ## What's proved, and what's tested
 
-The proofs start from the harbor as it was read, and end at what's handed to the code that words
-and draws the report. They take the wavelengths and the solver's answers as given, and don't show
-that a run finishes.
+The proofs start from the harbor as it was read, and end before the report is worded and drawn. They
+take the wavelengths and the wave solver's answers as given, and don't show that a run ends in a
+report. Where a rule below compares numbers of calm berths, each berth's verdict is proved, but
+adding them up is only tested.
 
-Proved:
-- Every listed sea is solved for its own period and direction, on the chart that's being judged or
-  drawn. Its heights are the solver's, times that sea's height, rounded up to the millimeter.
-- The guest berths are exactly those whose mark wasn't read from a `day` line, so with no such line
-  they're all the berths. Only they are judged. The waves anywhere else, as at a day berth, change
-  none of the heights and verdicts that a breakwater or a plan is chosen by.
-- A guest berth is judged calm exactly if each of its cells meets the limit in every listed sea. Its
-  highest wave is the highest of those, and the sea that's named brings it.
-- A breakwater turns the water cells nearest to its line into shore with its own reflection, and
-  changes no other cell.
-- A candidate is tried if, with it built, every berth is still all water, and a square as wide as
-  the passage (in whole cells) can float from it to open sea. If that square can leave a berth
-  today without taking in a new cell of another berth, it has to be able to still. No other
-  candidate is tried. All this holds for day berths too.
-- No harbor is refused because the only way out of a berth leads through another.
-- Today's guest berths are judged on the map as it was read, and a candidate's with that candidate built.
-- With no budget, the recommended breakwater is one of the candidates, and cuts no berth off. It
-  gives more calm berths than today, and as many as any that was tried. If none is recommended, none
-  of them gives more than today.
-- A breakwater's length is exactly the water cells that it covers today, times the cell size and its
-  slant, rounded up to 0.1 m.
-- Every plan that's listed is made of candidates whose lengths add up to no more than the budget.
-  It's judged with all of it built, and a shared cell reflects as the first of its breakwaters does.
-  As a whole it cuts no berth off, by the same rules as a candidate, and it gives more calm berths
-  than today.
-- The first of those plans is the recommended one. Leaving out any of its breakwaters gives fewer
-  calm berths.
-- No candidate that fits the budget and leaves the berths open gives more calm berths alone than
-  the recommended plan, or than today if there's none.
-- A guest berth that goes from calm to rough has a row in that candidate's or plan's table, naming
-  it as harmed.
+Proved about the waves:
+- Every listed sea is solved for its own period and direction, with the same land and breakwaters
+  that are being judged or drawn. Its heights are the solver's, scaled to that sea's height and
+  rounded up to the millimeter.
+- A harbor is refused for short waves exactly if a sea has fewer than 10 cells to a wavelength. The
+  cell size that's asked for is the largest, to the millimeter, that suits every sea.
+
+Proved about the berths:
+- The guest berths are exactly those that no `day` line names, and only they are judged. The waves
+  at a day berth change no guest berth's height or verdict.
+- A guest berth is calm exactly if each of its cells meets the limit in every listed sea. Its
+  highest wave is the highest in any of those cells and seas, and comes from the sea that's named.
+- Today's verdicts are for the map as you drew it. A candidate's or a plan's are for that map with
+  all of it built.
+- A guest berth that a candidate or a plan turns from calm to rough is picked to be listed as harmed.
 - The berths that are picked to be named as close are exactly those that are calm, but above four
-  fifths of the limit, with all that's recommended built, or today if there's none.
-- No harbor is accepted with fewer than 10 cells to a wavelength, and no other is refused for short
-  waves. The cell size that's asked for is the largest, to the millimeter, that suits every sea.
-- Each arm takes its length and its reflection from the same search. Where it starts, and where that
-  length makes it end, are only tested.
+  fifths of the limit, once you've followed the advice.
+
+Proved about the ways out, for day berths too:
+- A candidate is ruled out exactly if it cuts a berth off, and no listed plan cuts one off. A boat
+  here is a square as wide as the passage, in whole cells, that starts over any one cell of its
+  berth. The berth is cut off if:
+  - any of it is built on, or
+  - the boat can't reach the map's edge, or
+  - the boat has a clear way out today, and is left none.
+- A clear way out runs onto no other berth, apart from cells that the square starts out over. So
+  **it isn't proved that the gap that's left is free of moored boats.** It may be a close neighbor's
+  berth, or any berth if there's no clear way out today.
+- No harbor is refused because the only way out of a berth leads through another.
+
+Proved about the breakwaters:
+- A breakwater turns the water cells nearest to its line into shore with its own reflection, and
+  changes no other cell. Where those of a plan share a cell, it reflects as the first of them does.
+- Its length is the water cells that it covers today, times the cell size and its slant, rounded up
+  to 0.1 m.
+- An arm takes its length and its reflection from the same `search` line.
+
+Proved about the advice:
+- With no budget, the recommended breakwater is a candidate that cuts no berth off, and gives more
+  calm berths than today.
+- With a budget, every listed plan is made of candidates, fits the budget, and gives more calm
+  berths than today. The first is the recommended one, and leaving out any one of its breakwaters
+  gives fewer calm berths.
+- No single candidate gives more calm berths than following the advice does, even if that's to
+  build nothing, unless it's ruled out or over budget. An untried plan of several may do better.
 
 Checked on every run: each solution is put back into the grid's equations, and the run is refused
 if it doesn't satisfy them. That doesn't show that they're the right equations.
 
 Only tested:
-- The wavelengths and the solver: against exact answers for an empty sea, channels, straight shores
-  at any bearing and a round island, on random charts that are turned or mirrored, and on those and
-  long quays with more sea drawn around them.
+- The wavelengths and the solver. They're compared with exact answers for an empty sea, channels, a
+  round island, and straight shores that a wave meets head on. (At a slant, a shore reflects more or
+  less than you said.) Turning or mirroring a map, or drawing more sea around it, is tested to leave
+  the heights as they were.
 - Reading the file, including which cells are land, which make up each berth, and which marks the
   `day` lines name.
-- Which arms a search proposes, against a plain search on random maps.
+- Which arms a search proposes, and where they start and end, against a plain search on random maps.
 - Adding up the calm berths, breaking ties, naming the berths that are cut off, choosing which
-  candidates to list and to map, and all the printed maps and text, including the order of the close
-  berths and their mark in today's table. Whole reports on random small harbors are compared with
+  candidates to list and to map, and all the printed maps and text, including the rows for harmed
+  berths and the marks for close ones. Whole reports on random small harbors are compared with
   those of a plain model, src/model.tests, which uses the same solver.
 - Which plans of several breakwaters are tried, the order of a plan's breakwaters, how plans rank,
   and which shorter ones are listed. These are compared with the same model.
