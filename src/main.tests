@@ -1829,3 +1829,179 @@ test "a day berth isn't cut off or built on, and is no way out for a guest" with
       """)
   })
 }
+
+test "a breakwater is ruled out if it leaves a boat no room to move" with scenarios {
+  bay = """
+    cell 2
+    depth 4
+    limit 0.3
+    passage 6
+    shore # reflects 0.9
+    sea s period 4.5 from 180 height 0.3
+    search length 4 every 2 reflects 0.3
+    breakwater wall from 1,5 to 2,5 reflects 0.3
+    map
+    ##########
+    #AAA#.....
+    #AAA#.....
+    #AAA#.....
+    #AAA......
+    #.........
+    """
+  expect_report(bay, """
+    sea  period  from  height  wavelength
+    s     4.5 s  180°   0.3 m      24.4 m
+
+    Highest wave in any sea, today
+      0
+    0 ##########
+    1 #AAA#▒▒▒░░
+    2 #AAA#░░░░░
+    3 #AAA#·····
+    4 #AAA······
+    5 #░░░░░░░··
+      · to 0.3 m   ░ to 0.6 m   ▒ to 0.9 m   ▓ to 1.5 m   █ higher
+
+    Calm berths today: 0 of 1, at a limit of 0.3 m
+    berth  highest wave  in sea
+    A           0.602 m  s       rough
+
+    Candidates, best first: 17 solved, 22 ruled out
+
+    arm-32 from 4,4 to 4,5 reflects 0.3: 0 of 1 calm
+      helps  A  0.602 → 0.457 m
+
+    arm-10 from 5,2 to 6,2 reflects 0.3: 0 of 1 calm
+      helps  A  0.602 → 0.523 m
+
+    arm-29 from 7,1 to 7,2 reflects 0.3: 0 of 1 calm
+      helps  A  0.602 → 0.547 m
+
+    arm-30 from 8,1 to 8,2 reflects 0.3: 0 of 1 calm
+      helps  A  0.602 → 0.552 m
+
+    arm-12 from 5,3 to 6,3 reflects 0.3: 0 of 1 calm
+      helps  A  0.602 → 0.558 m
+
+    wall from 1,5 to 2,5 reflects 0.3: ruled out, cuts off A
+
+    --all lists 33 more from the search.
+
+    No breakwater is recommended: no candidate gives more calm berths and leaves all open.
+
+    """)
+}
+
+test "a day boat keeps its room too, and one that has none today is judged without it"
+    with scenarios {
+  bay = """
+    cell 2
+    depth 4
+    limit 0.15
+    passage 2
+    shore # reflects 0.9
+    sea s period 4.5 from 180 height 0.3
+    day A
+    breakwater stern from 1,6 to 2,6 reflects 0.3
+    breakwater further from 1,7 to 2,7 reflects 0.3
+    breakwater inner from 8,6 to 9,6 reflects 0.3
+    map
+    ###########
+    #AA.B...CC#
+    #AA.B..#CC#
+    #AA.....CC#
+    #.........#
+    #........##
+    #.........#
+    #.........#
+    ...........
+    """
+  expect_report(bay, """
+    sea  period  from  height  wavelength
+    s     4.5 s  180°   0.3 m      24.4 m
+
+    Highest wave in any sea, today
+      0         10
+    0 ###########
+    1 #AA▓B▓▓▓CC#
+    2 #AA▒B▒▒#CC#
+    3 #AA░····CC#
+    4 #···░░░░░·#
+    5 #░▒▒▒▓▓▓▓##
+    6 #▒▒▓▓▓▓▓▓█#
+    7 #▒▓▓▓▓▓▓▓▓#
+    8 ▒▒▒▒▒▒▒▒▒▒░
+      · to 0.15 m   ░ to 0.3 m   ▒ to 0.45 m   ▓ to 0.75 m   █ higher
+
+    Calm berths today: 0 of 2, at a limit of 0.15 m
+    berth  highest wave  in sea
+    B           0.512 m  s       rough
+    C           0.584 m  s       rough
+    Day berths, not counted: A
+
+    Candidates, best first: 2 solved, 1 ruled out
+
+    inner from 8,6 to 9,6 reflects 0.3: 0 of 2 calm
+      helps  C  0.584 → 0.354 m
+
+    further from 1,7 to 2,7 reflects 0.3: 0 of 2 calm
+      helps  B  0.512 → 0.365 m
+
+    stern from 1,6 to 2,6 reflects 0.3: ruled out, cuts off A
+
+    No breakwater is recommended: no candidate gives more calm berths and leaves all open.
+
+    """)
+}
+
+test "breakwaters that together leave a boat no room aren't a plan" with scenarios {
+  bay = """
+    cell 2
+    depth 4
+    limit 0.5
+    passage 2
+    shore # reflects 0.9
+    sea s period 4.5 from 150 height 0.3
+    breakwater south from 1,5 to 2,5 reflects 0.3
+    breakwater east from 4,3 to 4,5 reflects 0.3
+    map
+    #########
+    #AA......
+    #AA......
+    #AA......
+    #........
+    #........
+    #........
+    """
+  report = """
+    sea  period  from  height  wavelength
+    s     4.5 s  150°   0.3 m      24.4 m
+
+    Highest wave in any sea, today
+      0
+    0 #########
+    1 #AA░░···░
+    2 #AA░·····
+    3 #AA······
+    4 #········
+    5 #········
+    6 #········
+      · to 0.5 m   ░ to 1 m   ▒ to 1.5 m   ▓ to 2.5 m   █ higher
+
+    Calm berths today: 0 of 1, at a limit of 0.5 m
+    berth  highest wave  in sea
+    A           0.975 m  s       rough
+
+    Candidates, best first: 2 solved, 0 ruled out
+
+    east from 4,3 to 4,5 reflects 0.3, 6.0 m: 0 of 1 calm
+      helps  A  0.975 → 0.639 m
+
+    south from 1,5 to 2,5 reflects 0.3, 4.0 m: 0 of 1 calm
+      helps  A  0.975 → 0.679 m
+
+    No breakwater is recommended: no plan was found within 20 m that gives more calm berths.
+
+    """
+  expect_report(bay, report, "--budget 20")
+}
