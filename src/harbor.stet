@@ -3,6 +3,7 @@ import ./chart { Chart }
 import ./drawing { Berth }
 import ./grid { Cell }
 import ./passage
+import ./room { has_room }
 import ./sea { Sea }
 import ./units { Length }
 
@@ -20,10 +21,14 @@ pub type Harbor {
   pub readonly berths: List<Berth> where not it.is_empty(),  // all of them, which need a way out
   pub readonly guests: List<Berth> where not it.is_empty(),  // those whose waves are judged
   pub readonly day_berths: List<Berth>,  // the rest, where nobody sleeps
+  moored: Set<Cell>,  // the cells of all the berths
   blocked_today: Set<Cell>,  // the berths' cells that have no clear way out
 }
   claim every each in @seas {
     @sizes.cell.units * 10 <= each.wavelength(@sizes.depth).units
+  }
+  claim every cell: Cell {
+    @moored.has(cell) == any berth in @berths { berth.cells.has(cell) }
   }
   claim tells_clear_ways(@blocked_today, @chart, @sizes.boat_width(), @berths)
 
@@ -70,10 +75,11 @@ pub fn Harbor.new(
 
   if sea.too_short(seas, sizes.depth, sizes.cell) is some(refusal) { fail refusal }
 
+  moored = Set.of(berths.flat_map(berth => berth.cells))
   blocked_today = blocked_cells(chart, sizes.boat_width(), berths)
   guests = berths.filter(berth => not day_marks.has(berth.mark))
   day_berths = berths.filter(berth => day_marks.has(berth.mark))
-  harbor = Harbor { sizes, seas, chart, berths, guests, day_berths, blocked_today }
+  harbor = Harbor { sizes, seas, chart, berths, guests, day_berths, moored, blocked_today }
   stranded = harbor.names_cut_off(chart, blocked_today)
   if not stranded.is_empty() {
     fail Unreachable { berths: stranded, passage: sizes.passage }
@@ -114,6 +120,7 @@ spec fn tells_clear_ways(blocked: Set<Cell>, chart: Chart, width: Int, berths: [
 }
 
 // On this chart, every berth is all water and has a way out, and a clear one if it has one today.
+// Its boat has room if it has today.
 pub spec fn Harbor.is_open_on(self, chart: Chart) -> Bool {
   every berth in @berths {
     every cell in berth.cells { chart.is_water(cell) }
@@ -121,6 +128,7 @@ pub spec fn Harbor.is_open_on(self, chart: Chart) -> Bool {
       and if has_clear_way_out(@chart, @sizes.boat_width(), @berths, berth) {
         has_clear_way_out(chart, @sizes.boat_width(), @berths, berth)
       }
+      and if has_room(@chart, @moored, berth.cells) { has_room(chart, @moored, berth.cells) }
   }
 }
 

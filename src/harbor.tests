@@ -22,14 +22,25 @@ test "a boat may cross its own berth, but not another with the same mark" {
   expect harbor.berths_cut_off(sketch(["####", "#.##", "#..#", "#..#", "#.##"]).chart) == ["A-1"]
 }
 
-test "any breakwater cuts off the berths that the plain model says" (seed: u32) {
-  set_time_limit(120s)
-  var rng = random.new(seed), site = model.random_basin(edit rng)
-  while site.refusal() is not none { site = model.random_basin(edit rng) }
+fn check_losses(site: model.Site) {
   file = harbor_file.parse(site.file())
   losses = file.candidates.map(wall => {
     (wall.name, file.harbor.berths_cut_off(wall.built_on(file.harbor.chart)).join(" "))
   })
 
   expect losses == site.candidate_losses()
+}
+
+test "any breakwater cuts off the berths that the plain model says" (seed: u32) {
+  set_time_limit(120s)
+  var rng = random.new(seed), site = model.random_basin(edit rng)
+  while site.refusal() is not none { site = model.random_basin(edit rng) }
+  check_losses(site)
+}
+
+test "boats of any shape are cut off as the plain model says" (seed: u32) {
+  set_time_limit(120s)
+  var rng = random.new(seed), site = model.random_marina(edit rng)
+  while site.refusal() is not none { site = model.random_marina(edit rng) }
+  check_losses(site)
 }

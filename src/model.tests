@@ -35,6 +35,20 @@ pub fn random_basin(edit rng: random.Rng) -> Site {
   random_site_on(edit rng, ["#".repeat(rows[0].size)] + rows)
 }
 
+// A basin whose boats have grown into any shape, so that a breakwater often leaves one no room.
+pub fn random_marina(edit rng: random.Rng) -> Site {
+  var site = random_basin(edit rng)
+  for _ in 0..rng.below(40) {
+    cell = random_cell(edit rng, site.marks.area)
+    (mark, next) = (site.marks.at(cell), cell.moved(grid.sides[rng.below(4)]))
+    if mark is 'A'..='E' and site.marks.area.has(next) and site.marks.at(next) == '.' {
+      site.marks.set(next, mark)
+    }
+  }
+
+  site
+}
+
 // A bay with more short walls than a round keeps plans, and waves that take several to calm.
 pub fn random_bay(edit rng: random.Rng) -> Site {
   var site = random_site_on(edit rng, ["##########"] + List.filled(6, "#........#"))
@@ -167,12 +181,30 @@ fn Site.can_leave(self, berth: Char, walls: [Wall], keeps_clear: Bool) -> Bool {
   false
 }
 
+// Slides the whole boat each way, until it's off its berth or runs into something.
+fn Site.has_room(self, berth: Char, walls: [Wall]) -> Bool {
+  marks = @marks_with(walls)
+  own = @cells_of(berth)
+  grid.sides.any(side => {
+    var boat = copy own
+    while boat.any(cell => own.has(cell)) {
+      boat = boat.map(cell => cell.moved(side))
+      if boat.any(cell => marks.area.has(cell) and not ['.', berth].has(marks.at(cell))) {
+        return false
+      }
+    }
+
+    true
+  })
+}
+
 fn Site.cut_off(self, walls: [Wall]) -> List<Char> {
   marks = @marks_with(walls)
   @berths().filter(berth => {
     is_clear_today = @can_leave(berth, [], keeps_clear: true)
     @cells_of(berth).any(cell => marks.at(cell) == '●')
       or not @can_leave(berth, walls, keeps_clear: is_clear_today)
+      or (@has_room(berth, []) and not @has_room(berth, walls))
   })
 }
 
