@@ -20,7 +20,8 @@ None.
 9. The plan that I'm told to build is within my budget, and as a whole cuts no berth off.
 10. Every breakwater in that plan is needed: leaving out any one gives fewer calm berths.
 11. The waves at a day berth never change what I'm told to build.
-12. A harbor with no `day` line gets the same report as before there were day berths.
+12. A harbor with no `day` line gets the same report as if there were no such thing as day berths.
+13. A boat that has room today still has room once I've built what I'm told to.
 
 ## Other rules
 - Lengths have up to three decimals and run from 0.001 m to 100 km. Periods run from 0.1 to 3600 s.
@@ -38,6 +39,8 @@ None.
   the same mark. The square may start anywhere over its own berth, and overlap others there.
   It may also leave through a neighbor that it starts out over.
 - A berth that has a clear way out today is also cut off by a candidate that leaves it none.
+- Room is judged apart from the ways out, so the side that a boat slides to needn't lead to the sea.
+  Every other berth is in its way, even one with the same mark.
 - A harbor is refused if a berth has no way out today, even through other berths, or the passage is
   wider than the whole map.
 - Marks make one berth if they share a side. Berths with the same mark are numbered in reading order.

@@ -127,6 +127,13 @@ passage is wide, so a boat isn't kept off any part of a neighbor that's within t
 out. It may even leave through such a neighbor, so before you build, check that the gap that's left
 isn't such a berth. Waves pass through berths.
 
+A boat has *room* if its whole berth, as drawn, can slide straight north, east, south or west, a cell
+at a time, until it's off all of its own cells, without covering land, a breakwater or another
+berth. Beyond the map is water. A berth that has room today is also cut off by a candidate or a plan
+that leaves it none, in any direction. One with no room today only has to be left its way out. **The
+boat is never turned, and only the passage's square is followed out to sea,** so check that a long
+or wide boat can get the rest of the way.
+
 ## What the model leaves out
 
 It solves the Helmholtz equation for regular waves in water of one depth, with no friction,
@@ -192,7 +199,8 @@ Proved about the ways out, for day berths too:
   berth. The berth is cut off if:
   - any of it is built on, or
   - the boat can't reach the map's edge, or
-  - the boat has a clear way out today, and is left none.
+  - the boat has a clear way out today, and is left none, or
+  - the whole berth, as drawn, has room to slide off its own cells today, and is left none.
 - A clear way out runs onto no other berth, apart from cells that the square starts out over. So
   **it isn't proved that the gap that's left is free of moored boats.** It may be a close neighbor's
   berth, or any berth if there's no clear way out today.

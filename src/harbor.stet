@@ -195,7 +195,9 @@ fn Harbor.names_cut_off(self, chart: Chart, blocked: Set<Cell>) -> List<Text> {
         berth.is_within(blocked)
       }
 
-      is_shut_in or berth.is_built_on(chart)
+      is_walled_in = not room.can_move_off(chart, @moored, berth.cells)
+        and room.can_move_off(@chart, @moored, berth.cells)
+      is_shut_in or is_walled_in or berth.is_built_on(chart)
     })
     .map(berth => berth.name)
 }
