@@ -577,7 +577,8 @@ fn checked_output(seed: u32) -> Text {
 
 fn checked_report(site: model.Site, budget: Length?) -> Text {
   scenarios.write_file("harbor", site.file())
-  run = run_command(if budget is some(meters) { "harbor --budget {meters}" } else { "harbor" })
+  options = if budget is some(meters) { "--budget {meters}" } else { "" }
+  run = run_command("harbor --all {options}")
   if site.refusal() is some(message) {
     expect run == refusal(message)
   } else {
@@ -2149,4 +2150,32 @@ test "a search doesn't lose the plan that the named breakwaters make together" w
 
     """
   expect_report(bay, report, "--budget 80")
+}
+
+// Returns how many berths are calm once the keeper has followed the advice.
+fn calm_as_advised(site: model.Site, budget: Length) -> Int {
+  scenarios.write_file("harbor", site.file())
+  lines = run_command("harbor --budget {budget}").stdout.lines()
+  last = lines.last_where(line => line.starts_with("Calm berths")) else panic("there's no report")
+  last.words().filter_map(word => word.to_int())[0]
+}
+
+test "adding a search never leaves fewer calm berths" (seed: u32) with scenarios {
+  set_time_limit(120s)
+  var rng = random.new(seed), site = model.random_chicane(edit rng)
+  budget = Length.units(1000 * (24 + rng.below(8)))
+  with_harbor("", () => {
+    before = calm_as_advised(site, budget)
+    site.add_search(edit rng)
+    expect calm_as_advised(site, budget) >= before
+  })
+}
+
+test "with named breakwaters and a search, the plans are the plain model's" (seed: u32)
+    with scenarios {
+  set_time_limit(120s)
+  var rng = random.new(seed), site = model.random_chicane(edit rng)
+  budget = Length.units(1000 * (24 + rng.below(8)))
+  site.add_search(edit rng)
+  with_harbor("", () => { _ = checked_report(site, budget) })
 }

@@ -1,11 +1,12 @@
 // A slow, plain reading of README.md and NOTES.md, to compare whole reports with. It borrows the
-// wavenumber and the solver, and works out the rest from the map's own characters.
+// wavenumber, the solver and a search's arms, and works out the rest from the map's own characters.
 import random
 import ./chart { Chart, Reflection, Shore }
 import ./grid { Area, Cell, Grid }
 import ./helmholtz { Basin }
 import ./sea { Sea }
-import ./sketches { random_rows }
+import ./search { Search }
+import ./sketches { random_rows, sketch }
 import ./units { Length, Meters }
 
 data Wall { name: Text, start: Cell, end: Cell, reflection: Reflection }
@@ -15,9 +16,10 @@ pub type Site {
   limit: Length,
   passage: Length,
   seas: List<Sea>,
-  walls: List<Wall>,
+  walls: List<Wall>,  // the named ones, and then the arms
   marks: Grid<Char>,
   day: List<Char> = [],
+  search: Search? = none,
 }
 
 fn random_cell(edit rng: random.Rng, area: Area) -> Cell {
@@ -63,6 +65,44 @@ pub fn random_bay(edit rng: random.Rng) -> Site {
 
   site
 }
+
+// A bay with a long wall from each side, and waves that it often takes both of them to calm.
+pub fn random_chicane(edit rng: random.Rng) -> Site {
+  rows: List<Text> = ["##########", "#.A..B..C#"] + List.filled(6, "#........#")
+  (west, east) = if rng.below(2) == 0 { (4, 7) } else { (7, 4) }
+  ends = [((1, west), (5 + rng.below(3), west)), ((2 + rng.below(3), east), (8, east))]
+  Site {
+    limit: Length.units(8 + rng.below(12)),
+    passage: 2,
+    seas: [Sea { name: "sea0", period: 5.0, comes_from: F64(150 + rng.below(61)), height: 0.25 }],
+    walls: List.filled_by(2, index => {
+      (start, end) = ends[index]
+      Wall {
+        name: "wall{index}",
+        start: Cell { column: start.0, row: start.1 },
+        end: Cell { column: end.0, row: end.1 },
+        reflection: F64(rng.below(3)) / 10.0,
+      }
+    }),
+    marks: Grid.new(Area.of_size(10, 8), cell => Char(rows[cell.row][cell.column])),
+  }
+}
+
+// Adds a search line. The map's only shore has to be rock.
+pub fn Site.add_search(edit self, edit rng: random.Rng) {
+  wanted = Search {
+    length: Length.units(2000 + 1000 * rng.below(3)),
+    spacing: Length.units(4000 + 2000 * rng.below(3)),
+    reflection: F64(rng.below(5)) / 4.0,
+  }
+
+  @search = wanted
+  for arm in search.arms([wanted], sketch(drawn_rows(@marks).map(row => row[..])).chart, 2) {
+    @walls.push(Wall { name: arm.name, start: arm.start, end: arm.end, reflection: arm.reflection })
+  }
+}
+
+fn Site.named_walls(self) -> List<Wall> { @walls.filter(wall => not wall.name.starts_with("arm-")) }
 
 fn random_site_on(edit rng: random.Rng, rows: [Text]) -> Site {
   area = Area.of_size(rows[0].size, rows.size)
@@ -110,7 +150,11 @@ pub fn Site.file(self) -> Text {
     lines.push("sea {each.name} period {each.period} from {each.comes_from} height {each.height}")
   }
 
-  for wall in @walls { lines.push("breakwater {wall.title()}") }
+  for wall in @named_walls() { lines.push("breakwater {wall.title()}") }
+  if @search is some(Search { length, spacing, reflection }) {
+    lines.push("search length {length} every {spacing} reflects {reflection}")
+  }
+
   for marks in @day.chunks(2) { lines.push("day {names(marks)}") }
   (lines + ["map"] + drawn_rows(@marks)).join("\n")
 }
@@ -365,12 +409,12 @@ fn Site.best_first(self, schemes: [Scheme], today: [Meters]) -> List<Scheme> {
   )
 }
 
-fn Site.schemes_tried(self, today: [Meters], budget: Length) -> List<Scheme> {
-  var round = @best_first(@schemes(@walls.map(wall => [wall]), budget), today)
+fn Site.schemes_tried(self, walls: [Wall], today: [Meters], budget: Length) -> List<Scheme> {
+  var round = @best_first(@schemes(walls.map(wall => [wall]), budget), today)
   var tried = copy round
   loop {
     choices = round.first_items(10).flat_map(scheme => {
-      @walls.filter(wall => not scheme.walls.has(wall)).map(wall => scheme.walls + [wall])
+      walls.filter(wall => not scheme.walls.has(wall)).map(wall => scheme.walls + [wall])
     })
 
     next = @best_first(@schemes(choices, budget), today)
@@ -390,7 +434,9 @@ fn Site.schemes_tried(self, today: [Meters], budget: Length) -> List<Scheme> {
 }
 
 fn Site.schemes_listed(self, today: [Meters], budget: Length) -> List<Scheme> {
-  var left = @best_first(@schemes_tried(today, budget), today), listed = List<Scheme>()
+  var tried = @schemes_tried(@named_walls(), today, budget)
+  if @search is not none { tried.extend(@schemes_tried(@walls, today, budget)) }
+  var left = @best_first(tried, today), listed = List<Scheme>()
   while left.first() is some(best) and @calm_count(best.waves) > @calm_count(today) {
     listed.push(best)
     left = left.filter(scheme => scheme.length < best.length)
@@ -399,7 +445,7 @@ fn Site.schemes_listed(self, today: [Meters], budget: Length) -> List<Scheme> {
   listed
 }
 
-// The lines that the keeper should read, in the form that `gist` gives.
+// The lines that the keeper should read with `--all`, in the form that `gist` gives.
 pub fn Site.report(self, budget: Length?) -> List<Text> {
   today = @waves_at_berths([])
   (calm, total) = (@calm_count(today), today.size)
