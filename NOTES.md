@@ -22,6 +22,7 @@ None.
 11. The waves at a day berth never change what I'm told to build.
 12. A harbor with no `day` line gets the same report as if there were no such thing as day berths.
 13. A boat that has room today still has room once I've built what I'm told to.
+14. Adding `search` lines to a harbor that has none never leaves me with fewer calm berths.
 
 ## Other rules
 - Lengths have up to three decimals and run from 0.001 m to 100 km. Periods run from 0.1 to 3600 s.
@@ -86,8 +87,10 @@ None.
   the ten best plans of the round before, gainful or not. A plan that's reached twice counts once.
 - The rounds end after a later one whose best has no more calm berths than the best of the round
   before, or that has nothing to try.
-- The best plan of all, gainful or not, is then tried with each of its breakwaters left out, and
-  again whenever that gives a new best. It's recommended if it has more calm berths than today.
-- The list of plans has the recommended one, then the best that was tried and is shorter, and so on,
-  while they have more calm berths than today. With nothing recommended, it's left out.
+- The best plan of all the rounds, gainful or not, is then tried with each of its breakwaters left
+  out, and again whenever that gives a new best.
+- All that is done once for the named breakwaters alone, and once for all the candidates. The better
+  of the two best plans is recommended if it has more calm berths than today.
+- The list of plans has the recommended one, then the best that either tried and is shorter, and so
+  on, while they have more calm berths than today. With nothing recommended, it's left out.
 - The last map has the whole plan built, unless `--show` names a candidate to map alone.

@@ -57,7 +57,9 @@ has more calm berths, and then is shorter.
 **A better plan may go untried.** Each candidate is tried alone. Then each round adds every other
 candidate in turn to the ten best plans of the round before, until a round gains nothing on the last.
 Finally, any breakwater that the best plan doesn't need is left out. So two breakwaters that only
-work together can be missed if neither is among the ten best alone.
+work together can be missed if neither is among the ten best alone. Short arms often take those ten
+places, so your named breakwaters are also planned by themselves, and the better plan is
+recommended. Adding `search` lines to a harbor that has none never leaves you fewer calm berths.
 
 Each round can take ten times as long as a whole run with no budget. The example takes about 10 s
 on four cores, where it takes 1 s without one.
@@ -239,6 +241,7 @@ Only tested:
   those of a plain model, src/model.tests, which uses the same solver.
 - Which plans of several breakwaters are tried, the order of a plan's breakwaters, how plans rank,
   and which shorter ones are listed. These are compared with the same model.
+- That adding a search costs no calm berth, on random bays that are run with and without one.
 - That the whole report ignores the waves at day berths, ties included: against the same model, and
   against one harbor with their letters rubbed out. Whole reports with no `day` line are tested too.
 - The refusals' wording, the exit codes, and that a wide passage doesn't stall a run.

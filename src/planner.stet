@@ -73,10 +73,37 @@ pub fn Planner.plans(self, alone: Study) -> List<Plan> {
     }
   }
 
-  var tried = @rounds(@singles(alone))
-  best_of_rounds = copy tried.min_by(each => each.rank(@today)) else return []
-  best = @trimmed(best_of_rounds, edit tried)
+  singles = @singles(alone)
+  var tried = List<Plan>()
+  var best = @best_from(singles, edit tried) else return []
+
+  // Short arms can crowd the named breakwaters out of the rounds, so those get rounds of their own.
+  named = singles.filter(single => not single.parts[0].breakwater.is_from_search)
+  if named.size < singles.size
+      and @best_from(named, edit tried) is some(rival)
+      and rival.rank(@today) < best.rank(@today) {
+    best = rival
+  }
+
   ever_shorter([best] + @ranked(tried), @today)
+}
+
+// Returns the best plan that it finds from these singles' breakwaters. It adds all that it tries to
+// `tried`, and isn't swayed by what's there already.
+fn Planner.best_from(self, singles: [Plan], edit tried: List<Plan>) -> Plan? {
+  proved require @are_sound(singles), @are_sound(tried)
+
+  claim if succeeds { @are_sound(tried) }
+  claim if succeeds and result is some(best) { @is_sound(best) and @needs_each_part(best) }
+  claim if succeeds {
+    every single in singles {
+      result is some(best) and calm_count(best.berths) >= calm_count(single.berths)
+    }
+  }
+
+  of_rounds = @rounds(singles)
+  tried.extend(of_rounds)
+  @trimmed(try of_rounds.min_by(each => each.rank(@today)), edit tried)
 }
 
 // Returns the first round's plans, which the study has solved already.
