@@ -2179,3 +2179,148 @@ test "with named breakwaters and a search, the plans are the plain model's" (see
   site.add_search(edit rng)
   with_harbor("", () => { _ = checked_report(site, budget) })
 }
+
+test "a boat that's moored at a slant is one berth, and doesn't outvote two" with scenarios {
+  bay = """
+    cell 2
+    depth 4
+    limit 0.15
+    passage 6
+    shore # reflects 0.9
+    sea s period 4.5 from 180 height 0.3
+    breakwater west from 1,7 to 10,7 reflects 0.3
+    breakwater east from 19,7 to 28,7 reflects 0.3
+    map
+    ##############################
+    #..A....................B.C..#
+    #...A...................B.C..#
+    #....A..................B.C..#
+    #............................#
+    #............................#
+    #............................#
+    #............................#
+    #............................#
+    #............................#
+    #............................#
+    #............................#
+    #............................#
+    #............................#
+    #............................#
+    #............................#
+    """
+  expect_report(bay, """
+    sea  period  from  height  wavelength
+    s     4.5 s  180°   0.3 m      24.4 m
+
+    Highest wave in any sea, today
+       0         10        20
+     0 ##############################
+     1 #▓▓A▓▓▓▓▓▓▓▓▓▓▓▓▓▓▓▓▓▓▓▓B▓C▓▓#
+     2 #▒▒▒A▒▓▓▓▓▒▒▒▒▒▒▒▒▒▒▓▓▓▓B▒C▒▒#
+     3 #···░A░░░░░░······░░░░░░B░C··#
+     4 #░░░········░░░░░░········░░░#
+     5 #▒▒▒▒▒▒▒▒▒▒▒▒▒▒▒▒▒▒▒▒▒▒▒▒▒▒▒▒#
+     6 #▓▓▓▓▓▓▓▓▓▓▓▓▓▓▓▓▓▓▓▓▓▓▓▓▓▓▓▓#
+     7 #▓▓▓▓▓▓▓▓▓▓▓▓▓▓▓▓▓▓▓▓▓▓▓▓▓▓▓▓#
+     8 #▒▒▒▒▒▒▒▒▒▒▒▒▒▒▒▒▒▒▒▒▒▒▒▒▒▒▒▒#
+     9 #░░░░░░░░░░░░░··░░░░░░░░░░░░░#
+    10 #░░··········░░░░··········░░#
+    11 #▒▒▒▒▒▒░░▒▒▒▒▒▒▒▒▒▒▒▒░░▒▒▒▒▒▒#
+    12 #▓▓▓▓▓▓▓▓▓▓▓▓▓▓▓▓▓▓▓▓▓▓▓▓▓▓▓▓#
+    13 #▓▓▓▓▓▓▓▓▓▓▓▓▓▓▓▓▓▓▓▓▓▓▓▓▓▓▓▓#
+    14 #▓▓▓▓▒▒▒▒▒▒▒▓▓▓▓▓▓▒▒▒▒▒▒▒▓▓▓▓#
+    15 #░░░░░░···░░░░░░░░░░···░░░░░░#
+       · to 0.15 m   ░ to 0.3 m   ▒ to 0.45 m   ▓ to 0.75 m   █ higher
+
+    Calm berths today: 0 of 3, at a limit of 0.15 m
+    berth  highest wave  in sea
+    A           0.518 m  s       rough
+    B           0.582 m  s       rough
+    C           0.518 m  s       rough
+
+    Candidates, best first: 2 solved, 0 ruled out
+
+    east from 19,7 to 28,7 reflects 0.3: 2 of 3 calm
+      helps  B  0.582 → 0.123 m  now calm
+      helps  C  0.518 → 0.057 m  now calm
+
+    west from 1,7 to 10,7 reflects 0.3: 1 of 3 calm
+      helps  A  0.518 → 0.068 m  now calm
+      helps  B  0.582 → 0.557 m
+
+    Highest wave in any sea, with east (●)
+       0         10        20
+     0 ##############################
+     1 #▓▓A▓▓▓▓▓▓▓▓▓▓▓▒▒▒░░░░░░B·C··#
+     2 #▒▒▒A▒▒▓▓▓▓▓▒▒▒▒░░░░░░░·B·C··#
+     3 #····A░░░░░░░░░░········B·C··#
+     4 #░░░·························#
+     5 #▒▒▒▒▒▒▒▒▒▒▒▒▒▒▒▒░░░·········#
+     6 #▓▓▓▓▓▓▓▓▓▓▓▓▓▓▓▒▒▒░░········#
+     7 #▓▓▓▓▓▓▓▓▓▓▓▓▓▓▓▓▒▒●●●●●●●●●●#
+     8 #▒▒▒▒▓▓▓▓▓▓▒▒▒▒▒▒▒▒▒▒▒▒▒▒▒▒▒▒#
+     9 #··░░░░░░░░░░░░░░░░░▒▒▒▒▒▒▒▒▒#
+    10 #░░░············░░░░░░░░░░░░░#
+    11 #▓▒▒▒▒▒░░░▒▒▒▒▒▒▒░░░░░░░░░░░░#
+    12 #▓▓▓▓▓▓▓▓▓▓▓▓▓▓▓▓▒▒▒░░░░░▒▒▒▒#
+    13 #▓▓▓▓▓▓▓▓▓▓▓▓▓▓▓▓▒▒▒▒▒▒▒▒▒▒▒▒#
+    14 #▓▓▓▓▒▒▒▒▒▓▓▓▓▓▓▒▒▒▒░░▒▒▒▒▒▓▓#
+    15 #░░░░░░░░░░▒▒▒▒▒░░░░░░░▒▒▒▒▒▒#
+       · to 0.15 m   ░ to 0.3 m   ▒ to 0.45 m   ▓ to 0.75 m   █ higher
+
+    Recommended: east from 19,7 to 28,7 reflects 0.3
+    Calm berths: 2 of 3, up from 0
+    Still rough: A
+    Close to the limit: B
+
+    """)
+}
+
+test "marks that touch at a corner are one berth, unless a pier runs between them" with scenarios {
+  bay = """
+    cell 2
+    depth 4
+    limit 0.3
+    passage 2
+    shore # reflects 0.9
+    sea s period 4.5 from 180 height 0.3
+    map
+    ............
+    ....#...#...
+    ..A#...B#...
+    ..#A....B...
+    .#..........
+    ......CD....
+    ......DC....
+    ............
+    """
+  expect_report(bay, """
+    sea  period  from  height  wavelength
+    s     4.5 s  180°   0.3 m      24.4 m
+
+    Highest wave in any sea, today
+      0         10
+    0 ······░░░···
+    1 ····#░░░#···
+    2 ··A#▒░░B#···
+    3 ··#A░░░░B···
+    4 ░#░░░░░░····
+    5 ░░░░··CD····
+    6 ░·····DC··░░
+    7 ░·······░░░░
+      · to 0.3 m   ░ to 0.6 m   ▒ to 0.9 m   ▓ to 1.5 m   █ higher
+
+    Calm berths today: 3 of 5, at a limit of 0.3 m
+    berth  highest wave  in sea
+    A-1         0.130 m  s       calm
+    A-2         0.599 m  s       rough
+    B           0.468 m  s       rough
+    C           0.201 m  s       calm
+    D           0.163 m  s       calm
+
+    There are no candidates to try. Add a `breakwater` or a `search` line.
+
+    No breakwater is recommended: no candidate gives more calm berths and leaves all open.
+
+    """)
+}
