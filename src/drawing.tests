@@ -19,21 +19,36 @@ test "every letter and digit is a berth, and those with one mark are numbered in
     == ["0@5", "9@4", "A@3", "Z@2", "a-1@1", "a-2@0", "z@0"]
 }
 
-test "each marked cell is in one berth, with the cells beside it that have its mark" (seed: u32) {
+// They have one mark, and a way leads from one to the other across at most one cell of water.
+fn are_joined(marks: Grid<Char>, a: Cell, b: Cell) -> Bool {
+  marks.at(a) == marks.at(b)
+    and Area.square(a, 1).grown(1).has(b)
+    and a.neighbors().any(via => via == b or (b.neighbors().has(via) and marks.at(via) != '#'))
+}
+
+// Returns all the cells that a chain of joined ones leads to.
+fn plain_patch(marks: Grid<Char>, start: Cell) -> Set<Cell> {
+  var patch = Set.of([start])
+  while marks.area.cells().first_where(cell => {
+    not patch.has(cell) and patch.any(known => are_joined(marks, known, cell))
+  }) is some(next) {
+    patch.add(next)
+  }
+
+  patch
+}
+
+test "each marked cell is in one berth, with just the cells that are joined to it" (seed: u32) {
   var rng = random.new(seed)
-  rows = random_rows(edit rng, "AAAB.#")
+  rows = random_rows(edit rng, ["AAAB.#", "AAB.###"][rng.below(2)])
   Drawing { chart, berths } = sketch(rows)
   marks = Grid.new(chart.area(), cell => Char(rows[cell.row][cell.column]))
   expect berths.flat_map(berth => berth.cells).sorted_by(cell => (cell.row, cell.column))
     == marks.area.cells().filter(cell => marks.at(cell) is 'A' | 'B')
   expect Set.of(berths.map(berth => berth.name)).size == berths.size
   for berth in berths {
-    for cell in berth.cells {
-      expect marks.at(cell) == berth.mark
-      alike = cell.neighbors().filter(next => marks.area.has(next) and marks.at(next) == berth.mark)
-      expect alike.all(next => berth.cells.has(next))
-      expect alike.is_empty() == (berth.cells.size == 1)
-    }
+    expect berth.cells.all(cell => marks.at(cell) == berth.mark)
+    expect Set.of(berth.cells) == plain_patch(marks, berth.cells[0])
   }
 }
 

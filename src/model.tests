@@ -42,9 +42,11 @@ pub fn random_marina(edit rng: random.Rng) -> Site {
   var site = random_basin(edit rng)
   for _ in 0..rng.below(40) {
     cell = random_cell(edit rng, site.marks.area)
-    (mark, next) = (site.marks.at(cell), cell.moved(grid.sides[rng.below(4)]))
-    if mark is 'A'..='E' and site.marks.area.has(next) and site.marks.at(next) == '.' {
-      site.marks.set(next, mark)
+    next = cell.moved(grid.Step { east: rng.below(3) - 1, south: rng.below(3) - 1 })
+    if not site.marks.area.has(next) or site.marks.at(next) != '.' { continue }
+    between = [Cell { ..cell, row: next.row }, Cell { ..next, row: cell.row }]
+    if site.marks.at(cell) is 'A'..='E' and between.any(each => is_water(site.marks, each)) {
+      site.marks.set(next, site.marks.at(cell))
     }
   }
 
