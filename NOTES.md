@@ -1,7 +1,9 @@
 # Notes
 
 ## Open questions
-None.
+- Should a breakwater that passes between two cells of a slanting boat always be ruled out? It covers
+  none of the berth, so today it's only ruled out for taking the boat's room or its way out. If the
+  boat has no room today, such a breakwater can be recommended.
 
 ## Rules that must always hold
 1. A berth is called calm only if it meets my limit in every sea that I listed.
@@ -44,7 +46,7 @@ None.
   Every other berth is in its way, even one with the same mark.
 - A harbor is refused if a berth has no way out today, even through other berths, or the passage is
   wider than the whole map.
-- Marks make one berth if they share a side. Berths with the same mark are numbered in reading order.
+- Berths with the same mark are numbered in reading order.
 - Without `--budget`, candidates are only tried alone. Each is one cell thick, and lets no wave through.
 - A slanting breakwater takes the cell nearest to its line at each step, and a tie goes east or south.
 - A named breakwater has to lie on the map and cover some water. Land that it crosses stays as it is.

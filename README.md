@@ -113,7 +113,8 @@ Boats still use a day berth, so a breakwater that cuts one off is ruled out, as 
 - The map comes last, with north at the top. A dot is water. Any other ASCII punctuation mark is a
   kind of shore, which `reflects` from 0 (nothing) to 1 (the whole height of a wave).
 - An ASCII letter or digit is a berth. Repeat it over the cells that the boat covers, since the
-  roughest of them counts. Separate patches of one letter become `B-1`, `B-2` and so on.
+  roughest of them counts. Cells of one letter are one berth if they share a side, or a corner, unless
+  both other cells at that corner are land. Separate patches become `B-1`, `B-2` and so on.
 - A `day` line lists one or more marks, as they're drawn, so `b` isn't `B`. `day B` covers both `B-1`
   and `B-2`. You may have several such lines, but at least one berth has to be left for guests.
 - A `breakwater` is a straight candidate between two cells. They're given as `column,row`, counted

@@ -15,3 +15,8 @@ pub fn Chart.shore_at(self, cell: Cell) -> Shore? {
 }
 
 pub fn Chart.is_water(self, cell: Cell) -> Bool { @shore_at(cell) is none }
+
+// For two water cells that touch: they only share a corner, and both other cells at it are land.
+pub fn Chart.has_land_between(self, a: Cell, b: Cell) -> Bool {
+  not @is_water(Cell { ..a, row: b.row }) and not @is_water(Cell { ..b, row: a.row })
+}

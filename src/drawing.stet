@@ -30,7 +30,8 @@ pub fn parse(rows: [Line], shores: [Shore]) -> Drawing {
   marks = Grid.new(Area.of_size(columns, rows.size), cell => Char(rows[cell.row].text[cell.column]))
   land =
     Grid<Shore?>.new(marks.area, cell => shores.first_where(shore => shore.mark == marks.at(cell)))
-  Drawing { chart: Chart { shores: land }, berths: numbered(find_berths(marks)) }
+  chart = Chart { shores: land }
+  Drawing { chart, berths: numbered(find_berths(marks, chart)) }
 }
 
 fn check_row(row: Line, columns: Int, shores: [Shore]) {
@@ -50,14 +51,14 @@ fn check_row(row: Line, columns: Int, shores: [Shore]) {
   }
 }
 
-// A berth is a patch of cells that have the same mark and share sides. Corners don't count, since a
-// breakwater could pass between those. The berths are sorted by their marks.
-fn find_berths(marks: Grid<Char>) -> List<Berth> {
+// A berth is a patch of cells that have the same mark and share sides, or corners that no land runs
+// through. The berths are sorted by their marks.
+fn find_berths(marks: Grid<Char>, chart: Chart) -> List<Berth> {
   var berths = List<Berth>(), taken = Set<Cell>()
   for cell in marks.area.cells() {
     mark = marks.at(cell)
     if not is_berth_mark(mark) or taken.has(cell) { continue }
-    cells = patch_at(marks, cell)
+    cells = patch_at(marks, chart, cell)
     taken.extend(cells)
     berths.push(Berth { name: "{mark}", mark, cells })
   }
@@ -65,12 +66,13 @@ fn find_berths(marks: Grid<Char>) -> List<Berth> {
   berths.sorted_by(berth => berth.mark)
 }
 
-fn patch_at(marks: Grid<Char>, start: Cell) -> List<Cell> {
+fn patch_at(marks: Grid<Char>, chart: Chart, start: Cell) -> List<Cell> {
   var patch = Set<Cell>(), waiting: List<Cell> = [start]
   while waiting.pop() is some(cell) {
     if patch.has(cell) or not marks.area.has(cell) or marks.at(cell) != marks.at(start) { continue }
     patch.add(cell)
-    waiting.extend(cell.neighbors())
+    around = Area.square(cell, 1).grown(1).cells()
+    waiting.extend(around.filter(next => not chart.has_land_between(cell, next)))
   }
 
   patch.keys()

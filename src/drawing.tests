@@ -1,5 +1,5 @@
 import random
-import ./sketches { random_rows, rock, sketch }
+import ./sketches { neighbors, random_rows, rock, sketch }
 import ./source { Mistake }
 
 test "berths are water, and so is everything beyond the map" {
@@ -9,21 +9,26 @@ test "berths are water, and so is everything beyond the map" {
   expect land.shore_at(Cell { column: 2, row: 1 }) == rock
 }
 
-test "marks that share a side make one berth, and separate ones are numbered" {
-  berths = sketch(["BBA..B", ".B..B."]).berths
-  expect berths.map(berth => "{berth.name}:{berth.cells.size}").join(" ") == "A:1 B-1:3 B-2:1 B-3:1"
+fn sizes(rows: [Str]) -> Text {
+  sketch(rows).berths.map(berth => "{berth.name}:{berth.cells.size}").join(" ")
+}
+
+test "marks that share a side or a corner make one berth, and separate ones are numbered" {
+  expect sizes(["BBA..B", ".B..B."]) == "A:1 B-1:3 B-2:2"
+  expect sizes(["BBA.#B", ".B..B."]) == "A:1 B-1:3 B-2:2"
+  expect sizes(["BBA.#B", ".B..B#"]) == "A:1 B-1:3 B-2:1 B-3:1"
 }
 
 test "every letter and digit is a berth, and those with one mark are numbered in reading order" {
-  expect sketch(["zaZA90", "a....."]).berths.map(berth => "{berth.name}@{berth.cells[0].column}")
-    == ["0@5", "9@4", "A@3", "Z@2", "a-1@1", "a-2@0", "z@0"]
+  expect sketch([".zaZA90", "a......"]).berths.map(berth => "{berth.name}@{berth.cells[0].column}")
+    == ["0@6", "9@5", "A@4", "Z@3", "a-1@2", "a-2@0", "z@1"]
 }
 
 // They have one mark, and a way leads from one to the other across at most one cell of water.
 fn are_joined(marks: Grid<Char>, a: Cell, b: Cell) -> Bool {
   marks.at(a) == marks.at(b)
     and Area.square(a, 1).grown(1).has(b)
-    and a.neighbors().any(via => via == b or (b.neighbors().has(via) and marks.at(via) != '#'))
+    and neighbors(a).any(via => via == b or (neighbors(b).has(via) and marks.at(via) != '#'))
 }
 
 // Returns all the cells that a chain of joined ones leads to.

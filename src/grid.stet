@@ -11,10 +11,6 @@ pub fn Cell.moved(self, step: Step, times: Int = 1) -> Cell {
   Cell { column: @column + step.east * times, row: @row + step.south * times }
 }
 
-pub fn Cell.neighbors(self) -> [Cell; 4] {
-  [@moved(sides[0]), @moved(sides[1]), @moved(sides[2]), @moved(sides[3])]
-}
-
 // A rectangle of cells, which ends just before `right` and `bottom`.
 pub data Area { left: Int, top: Int, right: Int, bottom: Int }
 

@@ -6,7 +6,7 @@ import ./grid { Area, Cell, Grid }
 import ./helmholtz { Basin }
 import ./sea { Sea }
 import ./search { Search }
-import ./sketches { random_rows, sketch }
+import ./sketches { neighbors, random_rows, sketch }
 import ./units { Length, Meters }
 
 data Wall { name: Text, start: Cell, end: Cell, reflection: Reflection }
@@ -218,7 +218,7 @@ fn Site.can_leave(self, berth: Char, walls: [Wall], keeps_clear: Bool) -> Bool {
     square = Area.square(corner, width)
     if not square.all(cell => is_water(marks, cell)) or not reached.add(corner) { continue }
     if square.all(cell => not marks.area.has(cell)) { return true }
-    for next in corner.neighbors() {
+    for next in neighbors(corner) {
       runs_on = others.any(cell => Area.square(next, width).has(cell) and not square.has(cell))
       if not (keeps_clear and runs_on) { waiting.push(next) }
     }

@@ -13,6 +13,8 @@ pub const rock = Shore { mark: '#', reflection: 0.9 }
 
 pub fn sketch(rows: [Str]) -> Drawing { drawing.parse(source.lines(rows.join("\n")), [rock]) }
 
+pub fn neighbors(cell: Cell) -> List<Cell> { grid.sides.map(side => cell.moved(side)) }
+
 // Returns a map of up to 7 by 7 cells, each with one of the marks.
 pub fn random_rows(edit rng: random.Rng, marks: Str) -> List<Text> {
   columns = 1 + rng.below(7)
