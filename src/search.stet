@@ -27,10 +27,22 @@ spec fn Search.shapes(self, arm: Breakwater, chart: Chart, cell_size: Length) ->
     and any direction in directions { tip(chart, arm.start, direction, length) == arm.end }
 }
 
+// Each cell is water, and so is a cell that shares a side with it and with the next.
+spec fn keeps_to_water(cells: [Cell], chart: Chart) -> Bool {
+  every cell in cells { chart.is_water(cell) } and every index in 1..cells.size {
+    (before, after) = (cells[index - 1], cells[index])
+    chart.is_water(Cell { ..before, row: after.row })
+      or chart.is_water(Cell { ..after, row: before.row })
+  }
+}
+
 pub fn arms(searches: [Search], chart: Chart, cell_size: Length) -> List<Breakwater> {
   claim every arm in result {
     any search in searches { search.shapes(arm, chart, cell_size) }
   }
+
+  // No arm passes through land, even at a corner.
+  claim every arm in result { keeps_to_water(arm.cells(), chart) }
 
   var found = List<Breakwater>(), seen = Set<(Cell, Cell, u64)>()
   for search in searches {

@@ -66,8 +66,11 @@ fn plain_arms(search: Search, chart: Chart, cell_size: Length) -> List<Text> {
         times => start.moved(step, times),
       )
       size = ray.find_where(cell => {
+        passed =
+          [Step { east: step.east }, Step { south: step.south }].map(part => cell.moved(part, -1))
         not chart.area().has(cell)
           or not chart.is_water(cell)
+          or (cell != start and not passed.any(each => chart.is_water(each)))
           or squared_millimeters(shore, cell, cell_size) > search.length.units.pow(2)
       }) else panic("the ray leaves the map")
 
