@@ -25,6 +25,7 @@
 12. A harbor with no `day` line gets the same report as if there were no such thing as day berths.
 13. A boat that has room today still has room once I've built what I'm told to.
 14. Adding `search` lines to a harbor that has none never leaves me with fewer calm berths.
+15. No arm passes through land, even at a corner.
 
 ## Other rules
 - Lengths have up to three decimals and run from 0.001 m to 100 km. Periods run from 0.1 to 3600 s.
@@ -51,7 +52,9 @@
 - A slanting breakwater takes the cell nearest to its line at each step, and a tie goes east or south.
 - A named breakwater has to lie on the map and cover some water. Land that it crosses stays as it is.
 - An arm that would cut a berth off is ruled out, and no shorter one is tried in its place.
-- An arm stops early at land or at the map's edge. Names that start with `arm-` are kept for arms.
+- An arm stops early at land or at the map's edge, and before a step between two cells of land that
+  touch at a corner. Land on one side alone doesn't stop it, and it may start in such a corner.
+- Names that start with `arm-` are kept for arms.
 - An arm that several searches propose with the same reflection is tried once.
 - A breakwater may spoil one calm berth to calm two. What counts is how many end up calm.
 - Of candidates with as many calm berths, the one that spoils the fewest wins, then the one whose

@@ -215,6 +215,7 @@ Proved about the breakwaters:
 - Its length is the water cells that it covers today, times the cell size and its slant, rounded up
   to 0.1 m.
 - An arm takes its length and its reflection from the same `search` line.
+- No arm covers land, or passes between two cells of land that touch at a corner.
 
 Proved about the advice:
 - With no budget, the recommended breakwater is a candidate that cuts no berth off, and gives more

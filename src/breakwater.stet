@@ -21,6 +21,14 @@ spec fn is_nearest(place: Int, start: Int, end: Int, step: Int, steps: Int) -> B
     or (steps == 0 and place == start)
 }
 
+// In the eight compass directions, a column or a row stays as it is, or changes by one at each
+// step.
+spec fn keeps_pace(place: Int, start: Int, end: Int, step: Int, steps: Int) -> Bool {
+  (end != start or place == start)
+    and (end != start + steps or place == start + step)
+    and (end != start - steps or place == start - step)
+}
+
 // The cells nearest to its line. They touch at least at their corners, which stops waves and boats.
 pub fn Breakwater.cells(self) -> List<Cell> {
   claim result.first() == @start and result.last() == @end
@@ -30,6 +38,11 @@ pub fn Breakwater.cells(self) -> List<Cell> {
   claim every step, cell in result {
     is_nearest(cell.column, @start.column, @end.column, step, result.size - 1)
       and is_nearest(cell.row, @start.row, @end.row, step, result.size - 1)
+  }
+
+  claim every step, cell in result {
+    keeps_pace(cell.column, @start.column, @end.column, step, result.size - 1)
+      and keeps_pace(cell.row, @start.row, @end.row, step, result.size - 1)
   }
 
   steps = max((@end.column - @start.column).abs(), (@end.row - @start.row).abs())
@@ -47,6 +60,7 @@ fn part_way(start: Int, end: Int, step: Int, steps: Int) -> Int {
   claim is_nearest(result, start, end, step, steps)
   claim if step == 0 { result == start }
   claim if step == steps { result == end }
+  claim keeps_pace(result, start, end, step, steps)
 
   start + (2 * (end - start) * step + steps).floor_div(2 * steps)
 }

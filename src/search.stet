@@ -4,6 +4,8 @@ import ./chart { Chart, Reflection }
 import ./grid { Cell, Step }
 import ./units { Length }
 
+part proofs/search
+
 pub const name_prefix = "arm-"
 
 // Arms are at most `length` long, and those that run the same way start `spacing` apart or more.
@@ -29,11 +31,12 @@ spec fn Search.shapes(self, arm: Breakwater, chart: Chart, cell_size: Length) ->
 
 // Each cell is water, and so is a cell that shares a side with it and with the next.
 spec fn keeps_to_water(cells: [Cell], chart: Chart) -> Bool {
-  every cell in cells { chart.is_water(cell) } and every index in 1..cells.size {
-    (before, after) = (cells[index - 1], cells[index])
-    chart.is_water(Cell { ..before, row: after.row })
-      or chart.is_water(Cell { ..after, row: before.row })
-  }
+  every cell in cells { chart.is_water(cell) }
+    and every index in 1..cells.size { has_water_between(chart, cells[index - 1], cells[index]) }
+}
+
+spec fn has_water_between(chart: Chart, a: Cell, b: Cell) -> Bool {
+  chart.is_water(Cell { ..a, row: b.row }) or chart.is_water(Cell { ..b, row: a.row })
 }
 
 pub fn arms(searches: [Search], chart: Chart, cell_size: Length) -> List<Breakwater> {
@@ -57,13 +60,9 @@ pub fn arms(searches: [Search], chart: Chart, cell_size: Length) -> List<Breakwa
         seen.add((end, start, search.reflection.bits()))
 
         name = "{name_prefix}{found.size + 1}"
-        found.push(Breakwater {
-          name,
-          start,
-          end,
-          reflection: search.reflection,
-          is_from_search: true,
-        })
+        arm = Breakwater { name, start, end, reflection: search.reflection, is_from_search: true }
+        proof follows_ray(arm, chart, direction)
+        found.push(arm)
       }
     }
   }
@@ -82,12 +81,26 @@ fn roots(chart: Chart, direction: Step, spacing: F64) -> List<Cell> {
   found
 }
 
-// Returns an arm's last cell, if it has room for one. It stops early at land or the map's edge.
+// Returns an arm's last cell, if it has room for one. It stops early at the map's edge, at land, or
+// before it would pass between two cells of land that touch at a corner.
 fn tip(chart: Chart, start: Cell, direction: Step, length: F64) -> Cell? {
+  require directions.has(direction)
+
+  claim if result is some(end) { is_open_ray(chart, start, direction, end) }
+
   shore = start.moved(direction, -1)
   var last: Cell? = none, next = start
   while chart.area().has(next) and chart.is_water(next) and distance(shore, next) <= length {
+    invariant if last is some(end) {
+      is_open_ray(chart, start, direction, end)
+        and is_ahead(end, direction, 1, next)
+        and has_water_between(chart, end, next)
+    } else {
+      next == start
+    }
+
     last = next
+    if chart.has_land_between(next, next.moved(direction)) { break }
     next = next.moved(direction)
   }
 

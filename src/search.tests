@@ -18,6 +18,12 @@ test "an arm stops at land and at the map's edge, and is proposed once" {
   expect ends(50, 2, ["#...#.."]) == "1,0-3,0 5,0-6,0"
 }
 
+test "a diagonal arm stops where land touches at a corner, but not for land on one side" {
+  expect not ends(50, 2, ["#...", "..#.", ".#..", "...."]).contains("1,1-3,3")
+  expect ends(50, 2, ["#...", "..#.", "....", "...."]).contains("1,1-3,3")
+  expect ends(50, 2, ["#...", "....", ".#..", "...."]).contains("1,1-3,3")
+}
+
 test "arms keep their spacing along the shore" {
   expect ends(2, 6, ["#######", "......."]) == "0,1-0,1 3,1-3,1 6,1-6,1"
 }
