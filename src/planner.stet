@@ -73,6 +73,12 @@ pub fn Planner.plans(self, alone: Study) -> List<Plan> {
     }
   }
 
+  // If every berth is calm today, no plan is tried, whether by adding breakwaters or leaving them
+  // out.
+  claim if calm_count(@today) == @today.size {
+    Planner.try_each never called and Planner.trimmed never called
+  }
+
   singles = @singles(alone)
   var tried = List<Plan>()
   var best = @best_from(singles, edit tried) else return []
