@@ -98,4 +98,5 @@
   of the two best plans is recommended if it has more calm berths than today.
 - The list of plans has the recommended one, then the best that either tried and is shorter, and so
   on, while they have more calm berths than today. With nothing recommended, it's left out.
+- If every guest berth is calm today, no plans are tried. The candidates are still solved and listed.
 - The last map has the whole plan built, unless `--show` names a candidate to map alone.

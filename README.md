@@ -62,7 +62,8 @@ places, so your named breakwaters are also planned by themselves, and the better
 recommended. Adding `search` lines to a harbor that has none never leaves you fewer calm berths.
 
 Each round can take ten times as long as a whole run with no budget. The example takes about 10 s
-on four cores, where it takes 1 s without one.
+on four cores, where it takes 1 s without one. If every guest berth is calm today, no plans are
+tried, and a budget adds no time to speak of.
 
 ## Day berths
 
@@ -225,6 +226,7 @@ Proved about the advice:
   gives fewer calm berths.
 - No single candidate gives more calm berths than following the advice does, even if that's to
   build nothing, unless it's ruled out or over budget. An untried plan of several may do better.
+- If every guest berth is calm today, no plan of several breakwaters is tried.
 
 Checked on every run: each solution is put back into the grid's equations, and the run is refused
 if it doesn't satisfy them. That doesn't show that they're the right equations.

@@ -79,6 +79,8 @@ pub fn Planner.plans(self, alone: Study) -> List<Plan> {
     Planner.try_each never called and Planner.trimmed never called
   }
 
+  if calm_count(@today) == @today.size { return [] }
+
   singles = @singles(alone)
   var tried = List<Plan>()
   var best = @best_from(singles, edit tried) else return []

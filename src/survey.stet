@@ -163,7 +163,10 @@ pub proof fn other_waves_are_ignored(harbor: Harbor, solved: [Pattern], altered:
 pub spec fn are_conditions_on(berths: [Condition], harbor: Harbor, chart: Chart) -> Bool {
   opaque
 
-  patterns(harbor, chart) returns solved
+  claim if result { berths.size == harbor.guests.size }
+
+  berths.size == harbor.guests.size
+    and patterns(harbor, chart) returns solved
     and has_every_sea(solved, harbor.seas)
     and berths == conditions(harbor, solved)
 }
