@@ -59,7 +59,6 @@ fn Slide.gets_off(self, chart: Chart, moored: Set<Cell>) -> Bool {
 
   var distance = 1
   while @can_step_to(distance, chart, moored) {
-    invariant distance >= 1
     invariant every so_far in 1..distance {
       fits(chart, moored, @cells, @heading, so_far) and not is_off(@cells, @heading, so_far)
     }
