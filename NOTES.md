@@ -1,9 +1,9 @@
 # Notes
 
 ## Open questions
-- Should a breakwater that passes between two cells of a slanting boat always be ruled out? It covers
-  none of the berth, so today it's only ruled out for taking the boat's room or its way out. If the
-  boat has no room today, such a breakwater can be recommended.
+- Should a breakwater that passes between two cells of a slanting boat always be ruled out? It
+  covers none of the berth, so today it's only ruled out for taking the boat's room or its way out.
+  If the boat has no room today, such a breakwater can be recommended.
 
 ## Rules that must always hold
 1. A berth is called calm only if it meets my limit in every sea that I listed.
@@ -98,5 +98,6 @@
   of the two best plans is recommended if it has more calm berths than today.
 - The list of plans has the recommended one, then the best that either tried and is shorter, and so
   on, while they have more calm berths than today. With nothing recommended, it's left out.
-- If every guest berth is calm today, no plans are tried. The candidates are still solved and listed.
+- If every guest berth is calm today, no plans are tried. The candidates are still solved and
+  listed.
 - The last map has the whole plan built, unless `--show` names a candidate to map alone.

@@ -114,8 +114,8 @@ Boats still use a day berth, so a breakwater that cuts one off is ruled out, as 
 - The map comes last, with north at the top. A dot is water. Any other ASCII punctuation mark is a
   kind of shore, which `reflects` from 0 (nothing) to 1 (the whole height of a wave).
 - An ASCII letter or digit is a berth. Repeat it over the cells that the boat covers, since the
-  roughest of them counts. Cells of one letter are one berth if they share a side, or a corner, unless
-  both other cells at that corner are land. Separate patches become `B-1`, `B-2` and so on.
+  roughest of them counts. Cells of one letter are one berth if they share a side, or a corner,
+  unless both other cells at that corner are land. Separate patches become `B-1`, `B-2` and so on.
 - A `day` line lists one or more marks, as they're drawn, so `b` isn't `B`. `day B` covers both `B-1`
   and `B-2`. You may have several such lines, but at least one berth has to be left for guests.
 - A `breakwater` is a straight candidate between two cells. They're given as `column,row`, counted
@@ -131,12 +131,13 @@ passage is wide, so a boat isn't kept off any part of a neighbor that's within t
 out. It may even leave through such a neighbor, so before you build, check that the gap that's left
 isn't such a berth. Waves pass through berths.
 
-A boat has *room* if its whole berth, as drawn, can slide straight north, east, south or west, a cell
-at a time, until it's off all of its own cells, without covering land, a breakwater or another
+A boat has *room* if its whole berth, as drawn, can slide straight north, east, south or west, a
+cell at a time, until it's off all of its own cells, without covering land, a breakwater or another
 berth. Beyond the map is water. A berth that has room today is also cut off by a candidate or a plan
 that leaves it none, in any direction. One with no room today only has to be left its way out. **The
 boat is never turned, and only the passage's square is followed out to sea,** so check that a long
-or wide boat can get the rest of the way.
+or wide boat can get the rest of the way. If a slanting boat has no room today, check too that the
+breakwater doesn't cross it at a corner, between two of its cells.
 
 ## What the model leaves out
 

@@ -1,5 +1,5 @@
 #!/bin/sh
-# With a limit of 0.5 m, every berth in the example is calm today, so a budget mustn't add much time.
+# With a limit of 0.5 m, every berth in the example is calm today. A budget mustn't add much time.
 set -eu
 
 sed 's/^limit .*/limit 0.5/' "$(dirname "$0")/../examples/klippviken.harbor" > calm.harbor
@@ -13,4 +13,4 @@ time_taken() {
 
 plain=$(time_taken)
 planned=$(time_taken --budget 100)
-[ "$planned" -le $((3 * plain)) ] || { echo "it took $planned ms, and $plain with no budget"; exit 1; }
+[ "$planned" -le $((3 * plain)) ] || { echo "$planned ms with a budget, $plain without"; exit 1; }
