@@ -1,15 +1,30 @@
-// These tests run the real main on a simulated machine.
+// Runs the real main on a simulated machine. The tests that do so are in command/, by subject.
 import random
 import server/scenarios { CommandResult, run_command }
 import ./model
 import ./sketches { cove }
 
-fn with_harbor(text: Str, scene: fn()) {
+pub fn with_harbor(text: Str, scene: fn()) {
   scenarios.run(main, autostart: false, files: [("harbor", text)], scene)
 }
 
 fn refusal(message: Str) -> CommandResult {
   CommandResult { exit_code: 1, stderr: "calm-berths: {message}\n" }
+}
+
+const saved_reports = embed "command/reports/"
+
+// Checks all that the command prints against command/reports/NAME.txt. It returns that report, so
+// that a test can point out the lines that it's about.
+pub fn whole_report(name: Str, text: Str, options: Str = "") -> Text {
+  (_, saved) = saved_reports.first_where(((file, _)) => file == "{name}.txt")
+    else panic("no report is saved under that name")
+  stdout = saved.utf8_lossy()
+  with_harbor(text, () => {
+    expect run_command("harbor {options}") == CommandResult { exit_code: 0, stdout }
+  })
+
+  stdout
 }
 
 fn expect_report(text: Str, stdout: Str, options: Str = "") {
@@ -121,179 +136,6 @@ test "a search lists its five best arms, or all, beside the keeper's own" with s
     expect brief.contains("--all lists {arms - 5} more") and brief.contains("Recommended: arm-")
     expect run_command("harbor --all").stdout.count("\narm-") == arms
   })
-}
-
-test "a breakwater is ruled out if the only gap that it leaves is a berth" with scenarios {
-  bay = """
-    cell 1
-    depth 4
-    limit 0.2
-    passage 2
-    shore # reflects 0.5
-    sea wind period 5 from 180 height 0.3
-    breakwater mole from 4,5 to 8,5 reflects 0.4
-    map
-    ############
-    #.A........#
-    #..........#
-    #..........#
-    #..........#
-    ####.....BB#
-    ............
-    """
-  expect_report(bay, """
-    sea   period  from  height  wavelength
-    wind     5 s  180°   0.3 m      27.9 m
-
-    Highest wave in any sea, today
-      0         10
-    0 ############
-    1 #░A░░░░░░░░#
-    2 #░░░░░░░░░░#
-    3 #░░░░░░░░░░#
-    4 #░░░░░░░░░░#
-    5 ####░░░░░BB#
-    6 ░░░░░░░░░░░░
-      · to 0.2 m   ░ to 0.4 m   ▒ to 0.6 m   ▓ to 1 m   █ higher
-
-    Calm berths today: 0 of 2, at a limit of 0.2 m
-    berth  highest wave  in sea
-    A           0.314 m  wind    rough
-    B           0.261 m  wind    rough
-
-    Candidates, best first: 0 solved, 1 ruled out
-
-    mole from 4,5 to 8,5 reflects 0.4: ruled out, cuts off A
-
-    No breakwater is recommended: no candidate gives more calm berths and leaves all open.
-
-    """)
-}
-
-test "a boat may start out over its neighbors, and still has a clear way out to lose"
-    with scenarios {
-  bay = """
-    cell 1
-    depth 4
-    shore # reflects 0.5
-    sea wind period 5 from 180 height 0.3
-    limit 0.2
-    passage 3
-    breakwater mole from 3,6 to 8,6 reflects 0.4
-    breakwater stub from 3,6 to 5,6 reflects 0.4
-    map
-    #############
-    #ABC........#
-    #ABC........#
-    #...........#
-    #...........#
-    #...........#
-    ###......DDD#
-    .............
-    """
-  expect_report(bay, """
-    sea   period  from  height  wavelength
-    wind     5 s  180°   0.3 m      27.9 m
-
-    Highest wave in any sea, today
-      0         10
-    0 #############
-    1 #ABC░░░░░░░░#
-    2 #ABC░░░░░░░░#
-    3 #░░░░░░░░░░░#
-    4 #░░░░░░░░░░░#
-    5 #░░░░░░░░░░░#
-    6 ###···░░░DDD#
-    7 ░░░░░░░░░░░░░
-      · to 0.2 m   ░ to 0.4 m   ▒ to 0.6 m   ▓ to 1 m   █ higher
-
-    Calm berths today: 0 of 4, at a limit of 0.2 m
-    berth  highest wave  in sea
-    A           0.338 m  wind    rough
-    B           0.334 m  wind    rough
-    C           0.329 m  wind    rough
-    D           0.229 m  wind    rough
-
-    Candidates, best first: 1 solved, 1 ruled out
-
-    stub from 3,6 to 5,6 reflects 0.4: 0 of 4 calm
-      helps  A  0.338 → 0.242 m
-      helps  B  0.334 → 0.234 m
-      helps  C  0.329 → 0.222 m
-      harms  D  0.229 → 0.264 m
-
-    mole from 3,6 to 8,6 reflects 0.4: ruled out, cuts off A B C
-
-    No breakwater is recommended: no candidate gives more calm berths and leaves all open.
-
-    """)
-}
-
-test "a berth that's rafted behind another only needs some way out" with scenarios {
-  bay = """
-    cell 1
-    depth 4
-    shore # reflects 0.5
-    sea wind period 5 from 180 height 0.3
-    limit 0.1
-    passage 1
-    breakwater stub from 3,6 to 6,6 reflects 0.4
-    breakwater plug from 2,4 to 2,4 reflects 0.4
-    map
-    ###########
-    ##A########
-    ##B########
-    ##B########
-    #.........#
-    #.........#
-    ###.....###
-    ...........
-    """
-  expect_report(bay, """
-    sea   period  from  height  wavelength
-    wind     5 s  180°   0.3 m      27.9 m
-
-    Highest wave in any sea, today
-      0         10
-    0 ###########
-    1 ##A########
-    2 ##B########
-    3 ##B########
-    4 #▒▒▒▒▒▒▓▓▓#
-    5 #▒▒▒▒▒▒▒▓▓#
-    6 ###▒▒▒▒▒###
-    7 ▓▓▓▓▓▓▓▓▓▓▓
-      · to 0.1 m   ░ to 0.2 m   ▒ to 0.3 m   ▓ to 0.5 m   █ higher
-
-    Calm berths today: 0 of 2, at a limit of 0.1 m
-    berth  highest wave  in sea
-    A           0.187 m  wind    rough
-    B           0.191 m  wind    rough
-
-    Candidates, best first: 1 solved, 1 ruled out
-
-    stub from 3,6 to 6,6 reflects 0.4: 2 of 2 calm
-      helps  A  0.187 → 0.047 m  now calm
-      helps  B  0.191 → 0.048 m  now calm
-
-    plug from 2,4 to 2,4 reflects 0.4: ruled out, cuts off A B
-
-    Highest wave in any sea, with stub (●)
-      0         10
-    0 ###########
-    1 ##A########
-    2 ##B########
-    3 ##B########
-    4 #·····░░░░#
-    5 #·····░░░░#
-    6 ###●●●●▒###
-    7 ▓▓▓▓▓▓▓▓▓▓▓
-      · to 0.1 m   ░ to 0.2 m   ▒ to 0.3 m   ▓ to 0.5 m   █ higher
-
-    Recommended: stub from 3,6 to 6,6 reflects 0.4
-    Calm berths: 2 of 2, up from 0
-
-    """)
 }
 
 test "a berth that the recommended breakwater only just calms is named as close" with scenarios {
@@ -524,32 +366,6 @@ test "close berths are named even if no breakwater is needed" with scenarios {
     Close to the limit: A B
 
     """)
-}
-
-test "a creek is a way out, until it's closed off as the README shows" with scenarios {
-  closed = """
-    cell 2
-    depth 4
-    limit 0.2
-    passage 4
-    shore # reflects 0.9
-    shore ~ reflects 0
-    sea wind period 4.5 from 160 height 0.4
-    breakwater dam from 6,5 to 12,5 reflects 0.3
-    map
-    ########~~####
-    ########..####
-    #A...........#
-    #............#
-    #B...........#
-    ######.......#
-    ..............
-    """
-  with_harbor(closed, () => {
-    expect run_command("harbor").stdout.contains(": ruled out, cuts off A B\n")
-    scenarios.write_file("harbor", closed.replace("~~", ".."))
-    expect run_command("harbor").stdout.contains("Recommended: dam ")
-  })
 }
 
 const klippviken: [u8] = embed "../examples/klippviken.harbor"
@@ -1029,118 +845,6 @@ test "a plan that's a millimeter over budget isn't tried, and one candidate can 
 
     """
   expect_report(three_walls, report, "--budget 26.499 --show west")
-}
-
-test "breakwaters that together cut a berth off aren't a plan" with scenarios {
-  bay = """
-    cell 2
-    depth 4
-    limit 0.15
-    passage 4
-    shore # reflects 0.9
-    sea wind period 4 from 170 height 0.3
-    breakwater west from 2,6 to 7,6 reflects 0.4
-    breakwater east from 11,6 to 9,6 reflects 0.4
-    breakwater stub from 11,6 to 10,6 reflects 0.4
-    map
-    ################
-    #.A.....B....C.#
-    #..............#
-    #..............#
-    #D............E#
-    #..............#
-    ##..........####
-    ................
-    ................
-    """
-  report = """
-    sea   period  from  height  wavelength
-    wind     4 s  170°   0.3 m      20.9 m
-
-    Highest wave in any sea, today
-      0         10
-    0 ################
-    1 #▓A▓▓▓▓▓B▓▒▒▒C▒#
-    2 #▒▒▒▒▒▒▒▒░░░░░░#
-    3 #··············#
-    4 #D░▒▒▒░░░░░░░░E#
-    5 #▓▓▓▓▓▓▓▓▓▓▓▒▒▒#
-    6 ##▓▓▓▓▓▓▓▓▓▓####
-    7 ▒▓▓▓▓▒▒▒▒▒▓▓▓▓▓▓
-    8 ▒▒░░░░···░░▒▒▒▒▒
-      · to 0.15 m   ░ to 0.3 m   ▒ to 0.45 m   ▓ to 0.75 m   █ higher
-
-    Calm berths today: 0 of 5, at a limit of 0.15 m
-    berth  highest wave  in sea
-    A           0.603 m  wind    rough
-    B           0.498 m  wind    rough
-    C           0.365 m  wind    rough
-    D           0.282 m  wind    rough
-    E           0.222 m  wind    rough
-
-    Candidates, best first: 3 solved, 0 ruled out
-
-    east from 11,6 to 9,6 reflects 0.4, 6.0 m: 2 of 5 calm
-      helps  C  0.365 → 0.133 m  now calm
-      helps  E  0.222 → 0.113 m  now calm
-      helps  B  0.498 → 0.289 m
-      helps  D  0.282 → 0.224 m
-
-    west from 2,6 to 7,6 reflects 0.4, 12.0 m: 1 of 5 calm
-      helps  E  0.222 → 0.116 m  now calm
-      helps  A  0.603 → 0.157 m
-      helps  B  0.498 → 0.334 m
-      helps  D  0.282 → 0.201 m
-      harms  C  0.365 → 0.429 m
-
-    stub from 11,6 to 10,6 reflects 0.4, 4.0 m: 1 of 5 calm
-      helps  E  0.222 → 0.126 m  now calm
-      helps  B  0.498 → 0.341 m
-      helps  C  0.365 → 0.171 m
-      helps  D  0.282 → 0.243 m
-
-    Plans within 100 m, best first
-
-    west + stub, 16.0 m: 4 of 5 calm
-      helps  A  0.603 → 0.072 m  now calm
-      helps  C  0.365 → 0.116 m  now calm
-      helps  D  0.282 → 0.093 m  now calm
-      helps  E  0.222 → 0.041 m  now calm
-      helps  B  0.498 → 0.151 m
-
-    east, 6.0 m: 2 of 5 calm
-      helps  C  0.365 → 0.133 m  now calm
-      helps  E  0.222 → 0.113 m  now calm
-      helps  B  0.498 → 0.289 m
-      helps  D  0.282 → 0.224 m
-
-    stub, 4.0 m: 1 of 5 calm
-      helps  E  0.222 → 0.126 m  now calm
-      helps  B  0.498 → 0.341 m
-      helps  C  0.365 → 0.171 m
-      helps  D  0.282 → 0.243 m
-
-    Highest wave in any sea, with west + stub (●)
-      0         10
-    0 ################
-    1 #·A···░░B····C·#
-    2 #··············#
-    3 #··············#
-    4 #D············E#
-    5 #·······░░░····#
-    6 ##●●●●●●▒▒●●####
-    7 ▓▓▓▓▒▒▒▒▒▒▓▓▓▓▓▓
-    8 ▒▒▒▒░░░░░░▒▒▒▒▒▒
-      · to 0.15 m   ░ to 0.3 m   ▒ to 0.45 m   ▓ to 0.75 m   █ higher
-
-    Recommended: west from 2,6 to 7,6 reflects 0.4, 12.0 m
-    Recommended: stub from 11,6 to 10,6 reflects 0.4, 4.0 m
-    Length: 16.0 m of 100 m
-    Calm berths: 4 of 5, up from 0
-    Still rough: B
-
-    """
-  expect_report(bay, report, "--budget 100")
 }
 
 test "the spoiled and the close berths are those of the whole plan" with scenarios {
@@ -1829,182 +1533,6 @@ test "a day berth isn't cut off or built on, and is no way out for a guest" with
       No breakwater is recommended
       """)
   })
-}
-
-test "a breakwater is ruled out if it leaves a boat no room to move" with scenarios {
-  bay = """
-    cell 2
-    depth 4
-    limit 0.3
-    passage 6
-    shore # reflects 0.9
-    sea s period 4.5 from 180 height 0.3
-    search length 4 every 2 reflects 0.3
-    breakwater wall from 1,5 to 2,5 reflects 0.3
-    map
-    ##########
-    #AAA#.....
-    #AAA#.....
-    #AAA#.....
-    #AAA......
-    #.........
-    """
-  expect_report(bay, """
-    sea  period  from  height  wavelength
-    s     4.5 s  180°   0.3 m      24.4 m
-
-    Highest wave in any sea, today
-      0
-    0 ##########
-    1 #AAA#▒▒▒░░
-    2 #AAA#░░░░░
-    3 #AAA#·····
-    4 #AAA······
-    5 #░░░░░░░··
-      · to 0.3 m   ░ to 0.6 m   ▒ to 0.9 m   ▓ to 1.5 m   █ higher
-
-    Calm berths today: 0 of 1, at a limit of 0.3 m
-    berth  highest wave  in sea
-    A           0.602 m  s       rough
-
-    Candidates, best first: 17 solved, 22 ruled out
-
-    arm-32 from 4,4 to 4,5 reflects 0.3: 0 of 1 calm
-      helps  A  0.602 → 0.457 m
-
-    arm-10 from 5,2 to 6,2 reflects 0.3: 0 of 1 calm
-      helps  A  0.602 → 0.523 m
-
-    arm-29 from 7,1 to 7,2 reflects 0.3: 0 of 1 calm
-      helps  A  0.602 → 0.547 m
-
-    arm-30 from 8,1 to 8,2 reflects 0.3: 0 of 1 calm
-      helps  A  0.602 → 0.552 m
-
-    arm-12 from 5,3 to 6,3 reflects 0.3: 0 of 1 calm
-      helps  A  0.602 → 0.558 m
-
-    wall from 1,5 to 2,5 reflects 0.3: ruled out, cuts off A
-
-    --all lists 33 more from the search.
-
-    No breakwater is recommended: no candidate gives more calm berths and leaves all open.
-
-    """)
-}
-
-test "a day boat keeps its room too, and one that has none today is judged without it"
-    with scenarios {
-  bay = """
-    cell 2
-    depth 4
-    limit 0.15
-    passage 2
-    shore # reflects 0.9
-    sea s period 4.5 from 180 height 0.3
-    day A
-    breakwater stern from 1,6 to 2,6 reflects 0.3
-    breakwater further from 1,7 to 2,7 reflects 0.3
-    breakwater inner from 8,6 to 9,6 reflects 0.3
-    map
-    ###########
-    #AA.B...CC#
-    #AA.B..#CC#
-    #AA.....CC#
-    #.........#
-    #........##
-    #.........#
-    #.........#
-    ...........
-    """
-  expect_report(bay, """
-    sea  period  from  height  wavelength
-    s     4.5 s  180°   0.3 m      24.4 m
-
-    Highest wave in any sea, today
-      0         10
-    0 ###########
-    1 #AA▓B▓▓▓CC#
-    2 #AA▒B▒▒#CC#
-    3 #AA░····CC#
-    4 #···░░░░░·#
-    5 #░▒▒▒▓▓▓▓##
-    6 #▒▒▓▓▓▓▓▓█#
-    7 #▒▓▓▓▓▓▓▓▓#
-    8 ▒▒▒▒▒▒▒▒▒▒░
-      · to 0.15 m   ░ to 0.3 m   ▒ to 0.45 m   ▓ to 0.75 m   █ higher
-
-    Calm berths today: 0 of 2, at a limit of 0.15 m
-    berth  highest wave  in sea
-    B           0.512 m  s       rough
-    C           0.584 m  s       rough
-    Day berths, not counted: A
-
-    Candidates, best first: 2 solved, 1 ruled out
-
-    inner from 8,6 to 9,6 reflects 0.3: 0 of 2 calm
-      helps  C  0.584 → 0.354 m
-
-    further from 1,7 to 2,7 reflects 0.3: 0 of 2 calm
-      helps  B  0.512 → 0.365 m
-
-    stern from 1,6 to 2,6 reflects 0.3: ruled out, cuts off A
-
-    No breakwater is recommended: no candidate gives more calm berths and leaves all open.
-
-    """)
-}
-
-test "breakwaters that together leave a boat no room aren't a plan" with scenarios {
-  bay = """
-    cell 2
-    depth 4
-    limit 0.5
-    passage 2
-    shore # reflects 0.9
-    sea s period 4.5 from 150 height 0.3
-    breakwater south from 1,5 to 2,5 reflects 0.3
-    breakwater east from 4,3 to 4,5 reflects 0.3
-    map
-    #########
-    #AA......
-    #AA......
-    #AA......
-    #........
-    #........
-    #........
-    """
-  report = """
-    sea  period  from  height  wavelength
-    s     4.5 s  150°   0.3 m      24.4 m
-
-    Highest wave in any sea, today
-      0
-    0 #########
-    1 #AA░░···░
-    2 #AA░·····
-    3 #AA······
-    4 #········
-    5 #········
-    6 #········
-      · to 0.5 m   ░ to 1 m   ▒ to 1.5 m   ▓ to 2.5 m   █ higher
-
-    Calm berths today: 0 of 1, at a limit of 0.5 m
-    berth  highest wave  in sea
-    A           0.975 m  s       rough
-
-    Candidates, best first: 2 solved, 0 ruled out
-
-    east from 4,3 to 4,5 reflects 0.3, 6.0 m: 0 of 1 calm
-      helps  A  0.975 → 0.639 m
-
-    south from 1,5 to 2,5 reflects 0.3, 4.0 m: 0 of 1 calm
-      helps  A  0.975 → 0.679 m
-
-    No breakwater is recommended: no plan was found within 20 m that gives more calm berths.
-
-    """
-  expect_report(bay, report, "--budget 20")
 }
 
 test "a search doesn't lose the plan that the named breakwaters make together" with scenarios {
