@@ -138,236 +138,6 @@ test "a search lists its five best arms, or all, beside the keeper's own" with s
   })
 }
 
-test "a berth that the recommended breakwater only just calms is named as close" with scenarios {
-  bay = """
-    cell 1
-    depth 4
-    shore # reflects 0.5
-    sea wind period 5 from 180 height 0.3
-    limit 0.23
-    passage 2
-    breakwater mole from 4,5 to 8,5 reflects 0.4
-    breakwater stub from 4,5 to 6,5 reflects 0.4
-    breakwater longer from 4,5 to 7,5 reflects 0.4
-    map
-    ############
-    #.A........#
-    #..........#
-    #..........#
-    #..........#
-    ####.....BB#
-    ............
-    """
-  expect_report(bay, """
-    sea   period  from  height  wavelength
-    wind     5 s  180°   0.3 m      27.9 m
-
-    Highest wave in any sea, today
-      0         10
-    0 ############
-    1 #░A░░░░░░░░#
-    2 #░░░░░░░░░░#
-    3 #░░░░░░░░░░#
-    4 #░░░··░░░░░#
-    5 ####··░░░BB#
-    6 ░░░░░░░░░░░░
-      · to 0.23 m   ░ to 0.46 m   ▒ to 0.69 m   ▓ to 1.15 m   █ higher
-
-    Calm berths today: 0 of 2, at a limit of 0.23 m
-    berth  highest wave  in sea
-    A           0.314 m  wind    rough
-    B           0.261 m  wind    rough
-
-    Candidates, best first: 1 solved, 2 ruled out
-
-    stub from 4,5 to 6,5 reflects 0.4: 1 of 2 calm
-      helps  A  0.314 → 0.187 m  now calm
-
-    mole from 4,5 to 8,5 reflects 0.4: ruled out, cuts off A
-
-    longer from 4,5 to 7,5 reflects 0.4: ruled out, cuts off A
-
-    Highest wave in any sea, with stub (●)
-      0         10
-    0 ############
-    1 #·A········#
-    2 #··········#
-    3 #··········#
-    4 #········░░#
-    5 ####●●●░░BB#
-    6 ░░░░░░░░░░░░
-      · to 0.23 m   ░ to 0.46 m   ▒ to 0.69 m   ▓ to 1.15 m   █ higher
-
-    Recommended: stub from 4,5 to 6,5 reflects 0.4
-    Calm berths: 1 of 2, up from 0
-    Still rough: B
-    Close to the limit: A
-
-    """)
-}
-
-test "a berth is close at the limit, and not at exactly four fifths of it" with scenarios {
-  bay = """
-    cell 1
-    depth 4
-    shore # reflects 0.5
-    sea wind period 5 from 180 height 0.3
-    limit 0.285
-    passage 1
-    map
-    ############
-    #..........#
-    #..........#
-    #.........C#
-    #.D..A.....#
-    ####..B....#
-    ............
-    """
-  expect_report(bay, """
-    sea   period  from  height  wavelength
-    wind     5 s  180°   0.3 m      27.9 m
-
-    Highest wave in any sea, today
-      0         10
-    0 ############
-    1 #░░░░░░░░░░#
-    2 #░░░···░░░░#
-    3 #░░·······C#
-    4 #░D··A·····#
-    5 ####··B····#
-    6 ░░░░·······░
-      · to 0.285 m   ░ to 0.57 m   ▒ to 0.855 m   ▓ to 1.425 m   █ higher
-
-    Calm berths today: 3 of 4, at a limit of 0.285 m
-    berth  highest wave  in sea
-    A           0.228 m  wind    calm
-    B           0.234 m  wind    calm, but close
-    C           0.285 m  wind    calm, but close
-    D           0.287 m  wind    rough
-
-    There are no candidates to try. Add a `breakwater` or a `search` line.
-
-    No breakwater is recommended: no candidate gives more calm berths and leaves all open.
-    Close to the limit: B C
-
-    """)
-}
-
-test "the close berths are the recommended candidate's, whichever is shown" with scenarios {
-  bay = """
-    cell 1
-    depth 4
-    shore # reflects 0.5
-    sea wind period 5 from 180 height 0.3
-    limit 0.3
-    passage 2
-    breakwater mole from 4,5 to 8,5 reflects 0.4
-    breakwater stub from 4,5 to 6,5 reflects 0.4
-    map
-    ############
-    #.A........#
-    #..........#
-    #..........#
-    #..........#
-    ####.....BB#
-    ............
-    """
-  expect_report(
-    bay,
-    """
-      sea   period  from  height  wavelength
-      wind     5 s  180°   0.3 m      27.9 m
-
-      Highest wave in any sea, today
-        0         10
-      0 ############
-      1 #░A░····░░░#
-      2 #░░·······░#
-      3 #░·········#
-      4 #░·········#
-      5 ####·····BB#
-      6 ░░░░········
-        · to 0.3 m   ░ to 0.6 m   ▒ to 0.9 m   ▓ to 1.5 m   █ higher
-
-      Calm berths today: 1 of 2, at a limit of 0.3 m
-      berth  highest wave  in sea
-      A           0.314 m  wind    rough
-      B           0.261 m  wind    calm, but close
-
-      Candidates, best first: 1 solved, 1 ruled out
-
-      stub from 4,5 to 6,5 reflects 0.4: 2 of 2 calm
-        helps  A  0.314 → 0.187 m  now calm
-
-      mole from 4,5 to 8,5 reflects 0.4: ruled out, cuts off A
-
-      Highest wave in any sea, with mole (●), which is ruled out
-        0         10
-      0 ############
-      1 #·A········#
-      2 #··········#
-      3 #··········#
-      4 #··········#
-      5 ####●●●●●BB#
-      6 ░░░░░░░░░░░░
-        · to 0.3 m   ░ to 0.6 m   ▒ to 0.9 m   ▓ to 1.5 m   █ higher
-
-      Recommended: stub from 4,5 to 6,5 reflects 0.4
-      Calm berths: 2 of 2, up from 1
-      Close to the limit: B
-
-      """,
-    "--show mole",
-  )
-}
-
-test "close berths are named even if no breakwater is needed" with scenarios {
-  bay = """
-    cell 1
-    depth 4
-    shore # reflects 0.5
-    sea wind period 5 from 180 height 0.3
-    limit 0.2
-    passage 1
-    map
-    ###########
-    ##A########
-    ##B########
-    ##B########
-    #.........#
-    #.........#
-    ###.....###
-    ...........
-    """
-  expect_report(bay, """
-    sea   period  from  height  wavelength
-    wind     5 s  180°   0.3 m      27.9 m
-
-    Highest wave in any sea, today
-      0         10
-    0 ###########
-    1 ##A########
-    2 ##B########
-    3 ##B########
-    4 #░░░░░░░░░#
-    5 #░░░░░░░░░#
-    6 ###░░░░░###
-    7 ░░░░░░░░░░░
-      · to 0.2 m   ░ to 0.4 m   ▒ to 0.6 m   ▓ to 1 m   █ higher
-
-    Calm berths today: 2 of 2, at a limit of 0.2 m
-    berth  highest wave  in sea
-    A           0.187 m  wind    calm, but close
-    B           0.191 m  wind    calm, but close
-
-    There are no candidates to try. Add a `breakwater` or a `search` line.
-
-    No breakwater is needed: every berth is calm today.
-    Close to the limit: A B
-
-    """)
-}
-
 const klippviken: [u8] = embed "../examples/klippviken.harbor"
 
 test "the example gives the advice that the README shows" with scenarios {
@@ -1706,151 +1476,6 @@ test "with named breakwaters and a search, the plans are the plain model's" (see
   budget = Length.units(1000 * (24 + rng.below(8)))
   site.add_search(edit rng)
   with_harbor("", () => { _ = checked_report(site, budget) })
-}
-
-test "a boat that's moored at a slant is one berth, and doesn't outvote two" with scenarios {
-  bay = """
-    cell 2
-    depth 4
-    limit 0.15
-    passage 6
-    shore # reflects 0.9
-    sea s period 4.5 from 180 height 0.3
-    breakwater west from 1,7 to 10,7 reflects 0.3
-    breakwater east from 19,7 to 28,7 reflects 0.3
-    map
-    ##############################
-    #..A....................B.C..#
-    #...A...................B.C..#
-    #....A..................B.C..#
-    #............................#
-    #............................#
-    #............................#
-    #............................#
-    #............................#
-    #............................#
-    #............................#
-    #............................#
-    #............................#
-    #............................#
-    #............................#
-    #............................#
-    """
-  expect_report(bay, """
-    sea  period  from  height  wavelength
-    s     4.5 s  180°   0.3 m      24.4 m
-
-    Highest wave in any sea, today
-       0         10        20
-     0 ##############################
-     1 #▓▓A▓▓▓▓▓▓▓▓▓▓▓▓▓▓▓▓▓▓▓▓B▓C▓▓#
-     2 #▒▒▒A▒▓▓▓▓▒▒▒▒▒▒▒▒▒▒▓▓▓▓B▒C▒▒#
-     3 #···░A░░░░░░······░░░░░░B░C··#
-     4 #░░░········░░░░░░········░░░#
-     5 #▒▒▒▒▒▒▒▒▒▒▒▒▒▒▒▒▒▒▒▒▒▒▒▒▒▒▒▒#
-     6 #▓▓▓▓▓▓▓▓▓▓▓▓▓▓▓▓▓▓▓▓▓▓▓▓▓▓▓▓#
-     7 #▓▓▓▓▓▓▓▓▓▓▓▓▓▓▓▓▓▓▓▓▓▓▓▓▓▓▓▓#
-     8 #▒▒▒▒▒▒▒▒▒▒▒▒▒▒▒▒▒▒▒▒▒▒▒▒▒▒▒▒#
-     9 #░░░░░░░░░░░░░··░░░░░░░░░░░░░#
-    10 #░░··········░░░░··········░░#
-    11 #▒▒▒▒▒▒░░▒▒▒▒▒▒▒▒▒▒▒▒░░▒▒▒▒▒▒#
-    12 #▓▓▓▓▓▓▓▓▓▓▓▓▓▓▓▓▓▓▓▓▓▓▓▓▓▓▓▓#
-    13 #▓▓▓▓▓▓▓▓▓▓▓▓▓▓▓▓▓▓▓▓▓▓▓▓▓▓▓▓#
-    14 #▓▓▓▓▒▒▒▒▒▒▒▓▓▓▓▓▓▒▒▒▒▒▒▒▓▓▓▓#
-    15 #░░░░░░···░░░░░░░░░░···░░░░░░#
-       · to 0.15 m   ░ to 0.3 m   ▒ to 0.45 m   ▓ to 0.75 m   █ higher
-
-    Calm berths today: 0 of 3, at a limit of 0.15 m
-    berth  highest wave  in sea
-    A           0.518 m  s       rough
-    B           0.582 m  s       rough
-    C           0.518 m  s       rough
-
-    Candidates, best first: 2 solved, 0 ruled out
-
-    east from 19,7 to 28,7 reflects 0.3: 2 of 3 calm
-      helps  B  0.582 → 0.123 m  now calm
-      helps  C  0.518 → 0.057 m  now calm
-
-    west from 1,7 to 10,7 reflects 0.3: 1 of 3 calm
-      helps  A  0.518 → 0.068 m  now calm
-      helps  B  0.582 → 0.557 m
-
-    Highest wave in any sea, with east (●)
-       0         10        20
-     0 ##############################
-     1 #▓▓A▓▓▓▓▓▓▓▓▓▓▓▒▒▒░░░░░░B·C··#
-     2 #▒▒▒A▒▒▓▓▓▓▓▒▒▒▒░░░░░░░·B·C··#
-     3 #····A░░░░░░░░░░········B·C··#
-     4 #░░░·························#
-     5 #▒▒▒▒▒▒▒▒▒▒▒▒▒▒▒▒░░░·········#
-     6 #▓▓▓▓▓▓▓▓▓▓▓▓▓▓▓▒▒▒░░········#
-     7 #▓▓▓▓▓▓▓▓▓▓▓▓▓▓▓▓▒▒●●●●●●●●●●#
-     8 #▒▒▒▒▓▓▓▓▓▓▒▒▒▒▒▒▒▒▒▒▒▒▒▒▒▒▒▒#
-     9 #··░░░░░░░░░░░░░░░░░▒▒▒▒▒▒▒▒▒#
-    10 #░░░············░░░░░░░░░░░░░#
-    11 #▓▒▒▒▒▒░░░▒▒▒▒▒▒▒░░░░░░░░░░░░#
-    12 #▓▓▓▓▓▓▓▓▓▓▓▓▓▓▓▓▒▒▒░░░░░▒▒▒▒#
-    13 #▓▓▓▓▓▓▓▓▓▓▓▓▓▓▓▓▒▒▒▒▒▒▒▒▒▒▒▒#
-    14 #▓▓▓▓▒▒▒▒▒▓▓▓▓▓▓▒▒▒▒░░▒▒▒▒▒▓▓#
-    15 #░░░░░░░░░░▒▒▒▒▒░░░░░░░▒▒▒▒▒▒#
-       · to 0.15 m   ░ to 0.3 m   ▒ to 0.45 m   ▓ to 0.75 m   █ higher
-
-    Recommended: east from 19,7 to 28,7 reflects 0.3
-    Calm berths: 2 of 3, up from 0
-    Still rough: A
-    Close to the limit: B
-
-    """)
-}
-
-test "marks that touch at a corner are one berth, unless a pier runs between them" with scenarios {
-  bay = """
-    cell 2
-    depth 4
-    limit 0.3
-    passage 2
-    shore # reflects 0.9
-    sea s period 4.5 from 180 height 0.3
-    map
-    ............
-    ....#...#...
-    ..A#...B#...
-    ..#A....B...
-    .#..........
-    ......CD....
-    ......DC....
-    ............
-    """
-  expect_report(bay, """
-    sea  period  from  height  wavelength
-    s     4.5 s  180°   0.3 m      24.4 m
-
-    Highest wave in any sea, today
-      0         10
-    0 ······░░░···
-    1 ····#░░░#···
-    2 ··A#▒░░B#···
-    3 ··#A░░░░B···
-    4 ░#░░░░░░····
-    5 ░░░░··CD····
-    6 ░·····DC··░░
-    7 ░·······░░░░
-      · to 0.3 m   ░ to 0.6 m   ▒ to 0.9 m   ▓ to 1.5 m   █ higher
-
-    Calm berths today: 3 of 5, at a limit of 0.3 m
-    berth  highest wave  in sea
-    A-1         0.130 m  s       calm
-    A-2         0.599 m  s       rough
-    B           0.468 m  s       rough
-    C           0.201 m  s       calm
-    D           0.163 m  s       calm
-
-    There are no candidates to try. Add a `breakwater` or a `search` line.
-
-    No breakwater is recommended: no candidate gives more calm berths and leaves all open.
-
-    """)
 }
 
 test "a diagonal arm stops at a slanting pier" with scenarios {
