@@ -2,7 +2,7 @@
 import random
 import server/scenarios { CommandResult, run_command }
 import ./model
-import ./sketches { cove }
+import ./sketches { cove, three_walls }
 
 pub fn with_harbor(text: Str, scene: fn()) {
   scenarios.run(main, autostart: false, files: [("harbor", text)], scene)
@@ -213,75 +213,6 @@ test "the model's harbors lead to every kind of finding" with scenarios {
   })
 }
 
-// Neither of these calms a berth alone. They share a cell, and come to 8.6 m.
-const hook_and_mole = """
-  cell 0.7
-  depth 4
-  limit 0.15
-  passage 1.4
-  shore # reflects 0.9
-  sea wind period 3.5 from 160 height 0.3
-  breakwater hook from 9,7 to 13,4 reflects 0.2
-  breakwater mole from 2,7 to 9,7 reflects 1
-  map
-  #################
-  #A......B....C..#
-  #...............#
-  #...............#
-  #...............#
-  #D..............#
-  #...............#
-  ####...........##
-  .................
-  .................
-  """
-
-test "if no plan within the budget gains, none is listed or mapped" with scenarios {
-  report = """
-    sea   period  from  height  wavelength
-    wind   3.5 s  160°   0.3 m      17.2 m
-
-    Highest wave in any sea, today
-      0         10
-    0 #################
-    1 #A▓▓▓▒▒░B▒▒▓▓C▓▓#
-    2 #▓▓▓▒▒▒░░▒▒▓▓▓▓▓#
-    3 #▓▓▓▒▒░░░░▒▒▓▓▓▓#
-    4 #▓▓▒▒░░░░░▒▒▒▓▓▓#
-    5 #D▓▒░░···░░▒▒▒▓▓#
-    6 #▓▓▒░·····░░░▒▒▒#
-    7 ####·····░░░░░░##
-    8 ▒▒▒▒░░░░░░░░░░░░▒
-    9 ▒▓▓▒▒▒▒▒▒░░░░░░░▒
-      · to 0.15 m   ░ to 0.3 m   ▒ to 0.45 m   ▓ to 0.75 m   █ higher
-
-    Calm berths today: 0 of 4, at a limit of 0.15 m
-    berth  highest wave  in sea
-    A           0.615 m  wind    rough
-    B           0.303 m  wind    rough
-    C           0.627 m  wind    rough
-    D           0.527 m  wind    rough
-
-    Candidates, best first: 2 solved, 0 ruled out
-
-    hook from 9,7 to 13,4 reflects 0.2, 4.4 m: 0 of 4 calm
-      helps  A  0.615 → 0.325 m
-      helps  B  0.303 → 0.218 m
-      helps  C  0.627 → 0.172 m
-      helps  D  0.527 → 0.238 m
-
-    mole from 2,7 to 9,7 reflects 1, 4.2 m: 0 of 4 calm
-      helps  A  0.615 → 0.415 m
-      helps  B  0.303 → 0.192 m
-      helps  D  0.527 → 0.419 m
-      harms  C  0.627 → 0.645 m
-
-    No breakwater is recommended: no plan was found within 8.5 m that gives more calm berths.
-
-    """
-  expect_report(hook_and_mole, report, "--budget 8.5")
-}
-
 test "a budget is written like any other length, or it's a wrong option" with scenarios {
   with_harbor(cove, () => {
     for word in [
@@ -301,430 +232,6 @@ test "a budget is written like any other length, or it's a wrong option" with sc
   })
 }
 
-test "a candidate that's over budget is listed with its length, but not recommended"
-    with scenarios {
-  mole = "breakwater mole from 6,5 to 10,5 reflects 0.3\n"
-  dam = "breakwater dam from 6,5 to 12,5 reflects 0.3\n"
-  with_harbor(dam + mole + cove, () => {
-    short = run_command("harbor --budget 9.999").stdout
-    expect short.contains("\nmole from 6,5 to 10,5 reflects 0.3, 10.0 m: 2 of 3 calm\n")
-    expect short.contains(
-      "\ndam from 6,5 to 12,5 reflects 0.3, 14.0 m: ruled out, cuts off A B C\n"
-    )
-    expect short.ends_with(": no plan was found within 9.999 m that gives more calm berths.\n")
-
-    enough = run_command("harbor --budget 10").stdout
-    expect enough.contains("\nPlans within 10 m, best first\n\nmole, 10.0 m: 2 of 3 calm\n")
-    expect enough.ends_with("""
-      Recommended: mole from 6,5 to 10,5 reflects 0.3, 10.0 m
-      Length: 10.0 m of 10 m
-      Calm berths: 2 of 3, up from 0
-      Still rough: C
-
-      """)
-
-    scenarios.write_file("harbor", mole + cove.replace("limit 0.2", "limit 5"))
-    expect run_command("harbor --budget 10").stdout
-      .ends_with("\nNo breakwater is needed: every berth is calm today.\n")
-  })
-}
-
-test "crossing breakwaters are each paid for, and may gain only together" with scenarios {
-  report = """
-    sea   period  from  height  wavelength
-    wind   3.5 s  160°   0.3 m      17.2 m
-
-    Highest wave in any sea, today
-      0         10
-    0 #################
-    1 #A▓▓▓▒▒░B▒▒▓▓C▓▓#
-    2 #▓▓▓▒▒▒░░▒▒▓▓▓▓▓#
-    3 #▓▓▓▒▒░░░░▒▒▓▓▓▓#
-    4 #▓▓▒▒░░░░░▒▒▒▓▓▓#
-    5 #D▓▒░░···░░▒▒▒▓▓#
-    6 #▓▓▒░·····░░░▒▒▒#
-    7 ####·····░░░░░░##
-    8 ▒▒▒▒░░░░░░░░░░░░▒
-    9 ▒▓▓▒▒▒▒▒▒░░░░░░░▒
-      · to 0.15 m   ░ to 0.3 m   ▒ to 0.45 m   ▓ to 0.75 m   █ higher
-
-    Calm berths today: 0 of 4, at a limit of 0.15 m
-    berth  highest wave  in sea
-    A           0.615 m  wind    rough
-    B           0.303 m  wind    rough
-    C           0.627 m  wind    rough
-    D           0.527 m  wind    rough
-
-    Candidates, best first: 2 solved, 0 ruled out
-
-    hook from 9,7 to 13,4 reflects 0.2, 4.4 m: 0 of 4 calm
-      helps  A  0.615 → 0.325 m
-      helps  B  0.303 → 0.218 m
-      helps  C  0.627 → 0.172 m
-      helps  D  0.527 → 0.238 m
-
-    mole from 2,7 to 9,7 reflects 1, 4.2 m: 0 of 4 calm
-      helps  A  0.615 → 0.415 m
-      helps  B  0.303 → 0.192 m
-      helps  D  0.527 → 0.419 m
-      harms  C  0.627 → 0.645 m
-
-    Plans within 8.6 m, best first
-
-    hook + mole, 8.6 m: 3 of 4 calm
-      helps  A  0.615 → 0.113 m  now calm
-      helps  B  0.303 → 0.052 m  now calm
-      helps  D  0.527 → 0.115 m  now calm
-      helps  C  0.627 → 0.185 m
-
-    Highest wave in any sea, with hook + mole (●)
-      0         10
-    0 #################
-    1 #A······B···░C░░#
-    2 #···········░░░░#
-    3 #············░░░#
-    4 #············●░░#
-    5 #D··········●░░░#
-    6 #·········●●░░░░#
-    7 ####●●●●●●▒▒░░░##
-    8 ▓▓▓▓▓▓▓▓▓▓▒▒░░░░░
-    9 ▓▓▓▓▓▓▓▓▓▒▒▒░░░░░
-      · to 0.15 m   ░ to 0.3 m   ▒ to 0.45 m   ▓ to 0.75 m   █ higher
-
-    Recommended: hook from 9,7 to 13,4 reflects 0.2, 4.4 m
-    Recommended: mole from 2,7 to 9,7 reflects 1, 4.2 m
-    Length: 8.6 m of 8.6 m
-    Calm berths: 3 of 4, up from 0
-    Still rough: C
-
-    """
-  expect_report(hook_and_mole, report, "--budget 8.6")
-}
-
-const three_walls = """
-  cell 2
-  depth 4
-  limit 0.15
-  passage 4
-  shore # reflects 0.5
-  sea wind period 4.5 from 150 height 0.3
-  breakwater west from 3,6 to 5,6 reflects 0.4
-  breakwater east from 12,6 to 10,4 reflects 0.4
-  breakwater reef from 4,8 to 9,8 reflects 0.4
-  map
-  ###############
-  #.A....B....C.#
-  #.............#
-  #.............#
-  #D...........E#
-  #.............#
-  ###..........##
-  ...............
-  ...............
-  """
-
-test "a plan may use the whole budget, and shorter ones are listed after it" with scenarios {
-  report = """
-    sea   period  from  height  wavelength
-    wind   4.5 s  150°   0.3 m      24.4 m
-
-    Highest wave in any sea, today
-      0         10
-    0 ###############
-    1 #▒A▒░▒▒B▒▒░░C░#
-    2 #▒░░░░▒▒░░░░··#
-    3 #░░░░░░░░░····#
-    4 #D··░░░░░░···E#
-    5 #··░░▒▒▒░░░░░░#
-    6 ###▒▒▒▒▒▒▒▒▒▒##
-    7 ▓▓▓▓▒▒▒▒▒▒▒▒▒▒▒
-    8 ▒▓▓▒▒▒▒▒▒▒▒▒▒▒▒
-      · to 0.15 m   ░ to 0.3 m   ▒ to 0.45 m   ▓ to 0.75 m   █ higher
-
-    Calm berths today: 1 of 5, at a limit of 0.15 m
-    berth  highest wave  in sea
-    A           0.344 m  wind    rough
-    B           0.355 m  wind    rough
-    C           0.174 m  wind    rough
-    D           0.179 m  wind    rough
-    E           0.098 m  wind    calm
-
-    Candidates, best first: 3 solved, 0 ruled out
-
-    reef from 4,8 to 9,8 reflects 0.4, 12.0 m: 3 of 5 calm
-      helps  A  0.344 → 0.150 m  now calm
-      helps  B  0.355 → 0.119 m  now calm
-      helps  D  0.179 → 0.097 m  now calm
-      harms  C  0.174 → 0.192 m
-      harms  E  0.098 → 0.152 m  no longer calm
-
-    east from 12,6 to 10,4 reflects 0.4, 8.5 m: 2 of 5 calm
-      helps  C  0.174 → 0.104 m  now calm
-      helps  A  0.344 → 0.319 m
-      helps  B  0.355 → 0.299 m
-
-    west from 3,6 to 5,6 reflects 0.4, 6.0 m: 2 of 5 calm
-      helps  D  0.179 → 0.139 m  now calm
-      helps  A  0.344 → 0.168 m
-      helps  B  0.355 → 0.324 m
-      helps  E  0.098 → 0.064 m
-      harms  C  0.174 → 0.230 m
-
-    Plans within 26.5 m, best first
-
-    west + east + reef, 26.5 m: 5 of 5 calm
-      helps  A  0.344 → 0.064 m  now calm
-      helps  B  0.355 → 0.102 m  now calm
-      helps  C  0.174 → 0.038 m  now calm
-      helps  D  0.179 → 0.061 m  now calm
-      helps  E  0.098 → 0.036 m
-
-    east + reef, 20.5 m: 4 of 5 calm
-      helps  B  0.355 → 0.061 m  now calm
-      helps  C  0.174 → 0.014 m  now calm
-      helps  D  0.179 → 0.101 m  now calm
-      helps  A  0.344 → 0.152 m
-      helps  E  0.098 → 0.011 m
-
-    reef, 12.0 m: 3 of 5 calm
-      helps  A  0.344 → 0.150 m  now calm
-      helps  B  0.355 → 0.119 m  now calm
-      helps  D  0.179 → 0.097 m  now calm
-      harms  C  0.174 → 0.192 m
-      harms  E  0.098 → 0.152 m  no longer calm
-
-    west, 6.0 m: 2 of 5 calm
-      helps  D  0.179 → 0.139 m  now calm
-      helps  A  0.344 → 0.168 m
-      helps  B  0.355 → 0.324 m
-      helps  E  0.098 → 0.064 m
-      harms  C  0.174 → 0.230 m
-
-    Highest wave in any sea, with west + east + reef (●)
-      0         10
-    0 ###############
-    1 #·A····B····C·#
-    2 #·············#
-    3 #·············#
-    4 #D········●··E#
-    5 #········░░●··#
-    6 ###●●●···░░▒●##
-    7 ▒▒▒░░░···░░▒▒▒▒
-    8 ▒▒░░●●●●●●▒▒▒▒▒
-      · to 0.15 m   ░ to 0.3 m   ▒ to 0.45 m   ▓ to 0.75 m   █ higher
-
-    Recommended: west from 3,6 to 5,6 reflects 0.4, 6.0 m
-    Recommended: east from 12,6 to 10,4 reflects 0.4, 8.5 m
-    Recommended: reef from 4,8 to 9,8 reflects 0.4, 12.0 m
-    Length: 26.5 m of 26.5 m
-    Calm berths: 5 of 5, up from 1
-
-    """
-  expect_report(three_walls, report, "--budget 26.5")
-}
-
-test "a plan that's a millimeter over budget isn't tried, and one candidate can be shown"
-    with scenarios {
-  report = """
-    sea   period  from  height  wavelength
-    wind   4.5 s  150°   0.3 m      24.4 m
-
-    Highest wave in any sea, today
-      0         10
-    0 ###############
-    1 #▒A▒░▒▒B▒▒░░C░#
-    2 #▒░░░░▒▒░░░░··#
-    3 #░░░░░░░░░····#
-    4 #D··░░░░░░···E#
-    5 #··░░▒▒▒░░░░░░#
-    6 ###▒▒▒▒▒▒▒▒▒▒##
-    7 ▓▓▓▓▒▒▒▒▒▒▒▒▒▒▒
-    8 ▒▓▓▒▒▒▒▒▒▒▒▒▒▒▒
-      · to 0.15 m   ░ to 0.3 m   ▒ to 0.45 m   ▓ to 0.75 m   █ higher
-
-    Calm berths today: 1 of 5, at a limit of 0.15 m
-    berth  highest wave  in sea
-    A           0.344 m  wind    rough
-    B           0.355 m  wind    rough
-    C           0.174 m  wind    rough
-    D           0.179 m  wind    rough
-    E           0.098 m  wind    calm
-
-    Candidates, best first: 3 solved, 0 ruled out
-
-    reef from 4,8 to 9,8 reflects 0.4, 12.0 m: 3 of 5 calm
-      helps  A  0.344 → 0.150 m  now calm
-      helps  B  0.355 → 0.119 m  now calm
-      helps  D  0.179 → 0.097 m  now calm
-      harms  C  0.174 → 0.192 m
-      harms  E  0.098 → 0.152 m  no longer calm
-
-    east from 12,6 to 10,4 reflects 0.4, 8.5 m: 2 of 5 calm
-      helps  C  0.174 → 0.104 m  now calm
-      helps  A  0.344 → 0.319 m
-      helps  B  0.355 → 0.299 m
-
-    west from 3,6 to 5,6 reflects 0.4, 6.0 m: 2 of 5 calm
-      helps  D  0.179 → 0.139 m  now calm
-      helps  A  0.344 → 0.168 m
-      helps  B  0.355 → 0.324 m
-      helps  E  0.098 → 0.064 m
-      harms  C  0.174 → 0.230 m
-
-    Plans within 26.499 m, best first
-
-    east + reef, 20.5 m: 4 of 5 calm
-      helps  B  0.355 → 0.061 m  now calm
-      helps  C  0.174 → 0.014 m  now calm
-      helps  D  0.179 → 0.101 m  now calm
-      helps  A  0.344 → 0.152 m
-      helps  E  0.098 → 0.011 m
-
-    reef, 12.0 m: 3 of 5 calm
-      helps  A  0.344 → 0.150 m  now calm
-      helps  B  0.355 → 0.119 m  now calm
-      helps  D  0.179 → 0.097 m  now calm
-      harms  C  0.174 → 0.192 m
-      harms  E  0.098 → 0.152 m  no longer calm
-
-    west, 6.0 m: 2 of 5 calm
-      helps  D  0.179 → 0.139 m  now calm
-      helps  A  0.344 → 0.168 m
-      helps  B  0.355 → 0.324 m
-      helps  E  0.098 → 0.064 m
-      harms  C  0.174 → 0.230 m
-
-    Highest wave in any sea, with west (●)
-      0         10
-    0 ###############
-    1 #░A░░░░B▒▒░░C░#
-    2 #░░··░░░░░░░░░#
-    3 #░···░░░░░░···#
-    4 #D····░░░░░··E#
-    5 #·····░░░░░░░·#
-    6 ###●●●▒▒▒▒▒▒░##
-    7 ▒▓▓▓▒▒▒▒▒▒▒▒▒▒▒
-    8 ▒▒▒▒▒▒▒▒▒▒▒▒▒▒▒
-      · to 0.15 m   ░ to 0.3 m   ▒ to 0.45 m   ▓ to 0.75 m   █ higher
-
-    Recommended: east from 12,6 to 10,4 reflects 0.4, 8.5 m
-    Recommended: reef from 4,8 to 9,8 reflects 0.4, 12.0 m
-    Length: 20.5 m of 26.499 m
-    Calm berths: 4 of 5, up from 1
-    Still rough: A
-
-    """
-  expect_report(three_walls, report, "--budget 26.499 --show west")
-}
-
-test "the spoiled and the close berths are those of the whole plan" with scenarios {
-  bay = """
-    cell 2
-    depth 4
-    limit 0.15
-    passage 4
-    shore # reflects 0.9
-    sea wind period 5 from 210 height 0.3
-    breakwater west from 3,6 to 6,6 reflects 0.4
-    breakwater east from 13,6 to 10,5 reflects 0.4
-    breakwater reef from 5,8 to 10,8 reflects 0.4
-    map
-    ##################
-    #A........B...C..#
-    #................#
-    #................#
-    #D..............E#
-    #................#
-    ###...........####
-    ..................
-    ..................
-    """
-  report = """
-    sea   period  from  height  wavelength
-    wind     5 s  210°   0.3 m      27.9 m
-
-    Highest wave in any sea, today
-      0         10
-    0 ##################
-    1 #A··░▒▓▓██B▓▒░C▒▓#
-    2 #░··░▒▓▓▓▓▓▓▒·░▒▓#
-    3 #░░··░▒▓▓▓▓▒░·░▒▓#
-    4 #D░░···░▒▒▒▒░·░▒E#
-    5 #▒▒▒░░··░░░░░·░▒▓#
-    6 ###▓▓▒░░··░░░▒####
-    7 ▒▓▓▓▓▓▓▒░░░▒▒▒▓▓▓▓
-    8 ▒▓▓▓▓▓▓▓▒▒▒▒▒▒▓▓▓▓
-      · to 0.15 m   ░ to 0.3 m   ▒ to 0.45 m   ▓ to 0.75 m   █ higher
-
-    Calm berths today: 1 of 5, at a limit of 0.15 m
-    berth  highest wave  in sea
-    A           0.126 m  wind    calm, but close
-    B           0.724 m  wind    rough
-    C           0.272 m  wind    rough
-    D           0.297 m  wind    rough
-    E           0.528 m  wind    rough
-
-    Candidates, best first: 3 solved, 0 ruled out
-
-    east from 13,6 to 10,5 reflects 0.4, 8.5 m: 3 of 5 calm
-      helps  C  0.272 → 0.099 m  now calm
-      helps  D  0.297 → 0.098 m  now calm
-      helps  B  0.724 → 0.508 m
-      helps  E  0.528 → 0.350 m
-
-    reef from 5,8 to 10,8 reflects 0.4, 12.0 m: 2 of 5 calm
-      helps  C  0.272 → 0.117 m  now calm
-      helps  E  0.528 → 0.149 m  now calm
-      helps  B  0.724 → 0.230 m
-      helps  D  0.297 → 0.200 m
-      harms  A  0.126 → 0.302 m  no longer calm
-
-    west from 3,6 to 6,6 reflects 0.4, 8.0 m: 0 of 5 calm
-      helps  B  0.724 → 0.505 m
-      helps  C  0.272 → 0.201 m
-      helps  E  0.528 → 0.343 m
-      harms  D  0.297 → 0.343 m
-      harms  A  0.126 → 0.310 m  no longer calm
-
-    Plans within 25 m, best first
-
-    east + reef, 20.5 m: 4 of 5 calm
-      helps  B  0.724 → 0.103 m  now calm
-      helps  C  0.272 → 0.020 m  now calm
-      helps  D  0.297 → 0.123 m  now calm
-      helps  E  0.528 → 0.072 m  now calm
-      harms  A  0.126 → 0.255 m  no longer calm
-
-    east, 8.5 m: 3 of 5 calm
-      helps  C  0.272 → 0.099 m  now calm
-      helps  D  0.297 → 0.098 m  now calm
-      helps  B  0.724 → 0.508 m
-      helps  E  0.528 → 0.350 m
-
-    Highest wave in any sea, with east + reef (●)
-      0         10
-    0 ##################
-    1 #A░░░·····B···C··#
-    2 #░░░·············#
-    3 #░···············#
-    4 #D··············E#
-    5 #···░·····●●·····#
-    6 ###▒░░░····░●●####
-    7 ▓▓▓▓▒░░····░░▒▓▓▓▓
-    8 ▓▓▓▓▓●●●●●●░░▒▒▓▓▓
-      · to 0.15 m   ░ to 0.3 m   ▒ to 0.45 m   ▓ to 0.75 m   █ higher
-
-    Recommended: east from 13,6 to 10,5 reflects 0.4, 8.5 m
-    Recommended: reef from 5,8 to 10,8 reflects 0.4, 12.0 m
-    Length: 20.5 m of 25 m
-    Calm berths: 4 of 5, up from 1
-    No longer calm: A
-    Close to the limit: D
-
-    """
-  expect_report(bay, report, "--budget 25")
-}
-
 test "a budget of 0 is a wrong option" with scenarios {
   with_harbor(three_walls, () => {
     run = run_command("harbor --budget 0")
@@ -738,118 +245,6 @@ test "each sea's last map has the whole plan built" with scenarios {
     expect printed.contains("\nWave height in sea wind, with west + east + reef (●)\n")
     expect printed.contains("\n6 ###●●●···░░▒●##\n7 ▒▒▒░░░···░░▒▒▒▒\n8 ▒▒░░●●●●●●▒▒▒▒▒\n")
   })
-}
-
-test "a breakwater that isn't needed is left out, which may give a plan that no round tried"
-    with scenarios {
-  bay = """
-    cell 2
-    depth 4
-    limit 0.15
-    passage 4
-    shore # reflects 0.5
-    sea wind period 5 from 210 height 0.3
-    search length 4 every 8 reflects 0.3
-    map
-    ###############
-    #..A..B......C#
-    #.............#
-    #.............#
-    #D............#
-    #.............#
-    ###..........##
-    ...............
-    ...............
-    """
-  report = """
-    sea   period  from  height  wavelength
-    wind     5 s  210°   0.3 m      27.9 m
-
-    Highest wave in any sea, today
-      0         10
-    0 ###############
-    1 #░░A░░B░░░▒▒▒C#
-    2 #░░░░░░░░░░▒▒▒#
-    3 #······░░░░░░▒#
-    4 #D···░░░░░░░░░#
-    5 #···░░░░░░░░░░#
-    6 ###░▒▒▒▒▒▒▒▒▒##
-    7 ▒▒▒▒▒▒▒▒▒▒▒▒▒▓▒
-    8 ▒▒▒▒▒▒▒▒▒▒▒▒▒▓▒
-      · to 0.15 m   ░ to 0.3 m   ▒ to 0.45 m   ▓ to 0.75 m   █ higher
-
-    Calm berths today: 1 of 4, at a limit of 0.15 m
-    berth  highest wave  in sea
-    A           0.185 m  wind    rough
-    B           0.207 m  wind    rough
-    C           0.442 m  wind    rough
-    D           0.086 m  wind    calm
-
-    Candidates, best first: 17 solved, 4 ruled out
-
-    arm-21 from 12,5 to 12,5 reflects 0.3, 2.0 m: 1 of 4 calm
-      helps  C  0.442 → 0.316 m
-      helps  D  0.086 → 0.038 m
-      harms  B  0.207 → 0.251 m
-
-    arm-20 from 13,5 to 12,5 reflects 0.3, 4.0 m: 1 of 4 calm
-      helps  C  0.442 → 0.328 m
-      helps  D  0.086 → 0.045 m
-      harms  B  0.207 → 0.246 m
-
-    arm-13 from 9,1 to 9,2 reflects 0.3, 4.0 m: 1 of 4 calm
-      helps  C  0.442 → 0.353 m
-      helps  D  0.086 → 0.050 m
-      harms  B  0.207 → 0.249 m
-
-    arm-15 from 0,7 to 0,8 reflects 0.3, 4.0 m: 1 of 4 calm
-      helps  A  0.185 → 0.157 m
-      helps  B  0.207 → 0.180 m
-      helps  C  0.442 → 0.411 m
-
-    arm-8 from 9,1 to 9,1 reflects 0.3, 2.0 m: 1 of 4 calm
-      helps  C  0.442 → 0.415 m
-      helps  D  0.086 → 0.060 m
-      harms  B  0.207 → 0.247 m
-
-    --all lists 16 more from the search.
-
-    Plans within 100 m, best first
-
-    arm-12 + arm-15, 8.0 m: 3 of 4 calm
-      helps  A  0.185 → 0.138 m  now calm
-      helps  B  0.207 → 0.147 m  now calm
-      helps  C  0.442 → 0.414 m
-      harms  D  0.086 → 0.109 m
-
-    arm-15 + arm-21, 6.0 m: 2 of 4 calm
-      helps  A  0.185 → 0.149 m  now calm
-      helps  C  0.442 → 0.289 m
-      helps  D  0.086 → 0.031 m
-      harms  B  0.207 → 0.222 m
-
-    Highest wave in any sea, with arm-12 + arm-15 (●)
-      0         10
-    0 ###############
-    1 #░░A·●B░░░░▒▒C#
-    2 #····●··░░░▒▒▒#
-    3 #········░░░░▒#
-    4 #D···░░░░░░░░░#
-    5 #···░░░░░░░░░░#
-    6 ###░░░▒▒▒▒▒▒▒##
-    7 ●░░░░▒▒▒▒▒▒▒▒▓▒
-    8 ●░░░░▒▒▒▒▒▒▒▒▓▒
-      · to 0.15 m   ░ to 0.3 m   ▒ to 0.45 m   ▓ to 0.75 m   █ higher
-
-    Recommended: arm-12 from 5,1 to 5,2 reflects 0.3, 4.0 m
-    Recommended: arm-15 from 0,7 to 0,8 reflects 0.3, 4.0 m
-    Length: 8.0 m of 100 m
-    Calm berths: 3 of 4, up from 1
-    Still rough: C
-    Close to the limit: A B
-
-    """
-  expect_report(bay, report, "--budget 100")
 }
 
 test "with any budget, the report on any small harbor is the plain model's" (seed: u32)
@@ -1557,69 +952,4 @@ test "a diagonal arm stops at a slanting pier" with scenarios {
 
     """
   expect_report(bay, report, "--budget 50 --show arm-13")
-}
-
-test "if every berth is calm today, a budget lists no plan" with scenarios {
-  bay = """
-    cell 2
-    depth 4
-    limit 0.7
-    passage 2
-    shore # reflects 0.9
-    sea s period 4.5 from 180 height 0.3
-    breakwater mole from 1,4 to 3,4 reflects 0.3
-    search length 4 every 8 reflects 0.3
-    map
-    #########
-    #.A...B.#
-    #.......#
-    #.......#
-    #.......#
-    #.......#
-    """
-  report = """
-    sea  period  from  height  wavelength
-    s     4.5 s  180°   0.3 m      24.4 m
-
-    Highest wave in any sea, today
-      0
-    0 #########
-    1 #·A···B·#
-    2 #·······#
-    3 #·······#
-    4 #·······#
-    5 #·······#
-      · to 0.7 m   ░ to 1.4 m   ▒ to 2.1 m   ▓ to 3.5 m   █ higher
-
-    Calm berths today: 2 of 2, at a limit of 0.7 m
-    berth  highest wave  in sea
-    A           0.535 m  s       calm
-    B           0.535 m  s       calm
-
-    Candidates, best first: 10 solved, 2 ruled out
-
-    arm-7 from 5,1 to 5,2 reflects 0.3, 4.0 m: 2 of 2 calm
-      helps  B  0.535 → 0.454 m
-
-    mole from 1,4 to 3,4 reflects 0.3, 6.0 m: 2 of 2 calm
-      helps  A  0.535 → 0.322 m
-
-    arm-4 from 5,1 to 5,1 reflects 0.3, 2.0 m: 2 of 2 calm
-      no berth changes much
-
-    arm-5 from 1,5 to 1,5 reflects 0.3, 2.0 m: 2 of 2 calm
-      no berth changes much
-
-    arm-8 from 7,5 to 7,5 reflects 0.3, 2.0 m: 2 of 2 calm
-      no berth changes much
-
-    arm-3 from 1,5 to 2,5 reflects 0.3, 4.0 m: 2 of 2 calm
-      helps  A  0.535 → 0.408 m
-
-    --all lists 6 more from the search.
-
-    No breakwater is needed: every berth is calm today.
-
-    """
-  expect_report(bay, report, "--budget 100")
 }

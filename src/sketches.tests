@@ -44,6 +44,29 @@ pub const cove = """
   ..............
   """
 
+// Each of its walls calms some berths, and it takes all three, or 26.5 m, to calm all five.
+pub const three_walls = """
+  cell 2
+  depth 4
+  limit 0.15
+  passage 4
+  shore # reflects 0.5
+  sea wind period 4.5 from 150 height 0.3
+  breakwater west from 3,6 to 5,6 reflects 0.4
+  breakwater east from 12,6 to 10,4 reflects 0.4
+  breakwater reef from 4,8 to 9,8 reflects 0.4
+  map
+  ###############
+  #.A....B....C.#
+  #.............#
+  #.............#
+  #D...........E#
+  #.............#
+  ###..........##
+  ...............
+  ...............
+  """
+
 // Berths with these waves, judged by the cove's limit.
 pub fn conditions(heights: [Meters]) -> List<Condition> {
   heights.map(height => Condition { height, sea: "wind", is_calm: height <= 0.2 })
