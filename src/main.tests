@@ -8,7 +8,7 @@ pub fn with_harbor(text: Str, scene: fn()) {
   scenarios.run(main, autostart: false, files: [("harbor", text)], scene)
 }
 
-fn refusal(message: Str) -> CommandResult {
+pub fn refusal(message: Str) -> CommandResult {
   CommandResult { exit_code: 1, stderr: "calm-berths: {message}\n" }
 }
 
@@ -274,343 +274,6 @@ test "in bays with many candidates, the plans are the plain model's" with scenar
   check_bay(each(1, 2, 27, 29, 37, 47, 327, 451, 569))
 }
 
-// The day lines start at line 5.
-fn three_walls_with(day_lines: Str) -> Text {
-  three_walls.replace("shore #", "{day_lines}\nshore #")
-}
-
-test "the breakwater is chosen for the guest berths alone" with scenarios {
-  report = """
-    sea   period  from  height  wavelength
-    wind   4.5 s  150°   0.3 m      24.4 m
-
-    Highest wave in any sea, today
-      0         10
-    0 ###############
-    1 #▒A▒░▒▒B▒▒░░C░#
-    2 #▒░░░░▒▒░░░░··#
-    3 #░░░░░░░░░····#
-    4 #D··░░░░░░···E#
-    5 #··░░▒▒▒░░░░░░#
-    6 ###▒▒▒▒▒▒▒▒▒▒##
-    7 ▓▓▓▓▒▒▒▒▒▒▒▒▒▒▒
-    8 ▒▓▓▒▒▒▒▒▒▒▒▒▒▒▒
-      · to 0.15 m   ░ to 0.3 m   ▒ to 0.45 m   ▓ to 0.75 m   █ higher
-
-    Calm berths today: 1 of 3, at a limit of 0.15 m
-    berth  highest wave  in sea
-    C           0.174 m  wind    rough
-    D           0.179 m  wind    rough
-    E           0.098 m  wind    calm
-    Day berths, not counted: A B
-
-    Candidates, best first: 3 solved, 0 ruled out
-
-    east from 12,6 to 10,4 reflects 0.4: 2 of 3 calm
-      helps  C  0.174 → 0.104 m  now calm
-
-    west from 3,6 to 5,6 reflects 0.4: 2 of 3 calm
-      helps  D  0.179 → 0.139 m  now calm
-      helps  E  0.098 → 0.064 m
-      harms  C  0.174 → 0.230 m
-
-    reef from 4,8 to 9,8 reflects 0.4: 1 of 3 calm
-      helps  D  0.179 → 0.097 m  now calm
-      harms  C  0.174 → 0.192 m
-      harms  E  0.098 → 0.152 m  no longer calm
-
-    Highest wave in any sea, with east (●)
-      0         10
-    0 ###############
-    1 #▒A░░░▒B░░░·C·#
-    2 #▒░░░░░░░░····#
-    3 #░░░░░░░░░····#
-    4 #D··░░░░░░●··E#
-    5 #··░░▒▒▒░░▒●··#
-    6 ###▒▒▒▒▒▒▒▒▒●##
-    7 ▒▓▓▒▒▒▒▒▒▒▒▒▒▒▒
-    8 ▒▒▒▒▒▒▒▒░░▒▒▒▒▒
-      · to 0.15 m   ░ to 0.3 m   ▒ to 0.45 m   ▓ to 0.75 m   █ higher
-
-    Recommended: east from 12,6 to 10,4 reflects 0.4
-    Calm berths: 2 of 3, up from 1
-    Still rough: D
-
-    """
-  expect_report(three_walls_with("day A B"), report)
-}
-
-test "a plan is chosen for the guest berths alone" with scenarios {
-  report = """
-    sea   period  from  height  wavelength
-    wind   4.5 s  150°   0.3 m      24.4 m
-
-    Highest wave in any sea, today
-      0         10
-    0 ###############
-    1 #▒A▒░▒▒B▒▒░░C░#
-    2 #▒░░░░▒▒░░░░··#
-    3 #░░░░░░░░░····#
-    4 #D··░░░░░░···E#
-    5 #··░░▒▒▒░░░░░░#
-    6 ###▒▒▒▒▒▒▒▒▒▒##
-    7 ▓▓▓▓▒▒▒▒▒▒▒▒▒▒▒
-    8 ▒▓▓▒▒▒▒▒▒▒▒▒▒▒▒
-      · to 0.15 m   ░ to 0.3 m   ▒ to 0.45 m   ▓ to 0.75 m   █ higher
-
-    Calm berths today: 1 of 4, at a limit of 0.15 m
-    berth  highest wave  in sea
-    B           0.355 m  wind    rough
-    C           0.174 m  wind    rough
-    D           0.179 m  wind    rough
-    E           0.098 m  wind    calm
-    Day berths, not counted: A
-
-    Candidates, best first: 3 solved, 0 ruled out
-
-    east from 12,6 to 10,4 reflects 0.4, 8.5 m: 2 of 4 calm
-      helps  C  0.174 → 0.104 m  now calm
-      helps  B  0.355 → 0.299 m
-
-    west from 3,6 to 5,6 reflects 0.4, 6.0 m: 2 of 4 calm
-      helps  D  0.179 → 0.139 m  now calm
-      helps  B  0.355 → 0.324 m
-      helps  E  0.098 → 0.064 m
-      harms  C  0.174 → 0.230 m
-
-    reef from 4,8 to 9,8 reflects 0.4, 12.0 m: 2 of 4 calm
-      helps  B  0.355 → 0.119 m  now calm
-      helps  D  0.179 → 0.097 m  now calm
-      harms  C  0.174 → 0.192 m
-      harms  E  0.098 → 0.152 m  no longer calm
-
-    Plans within 26.5 m, best first
-
-    east + reef, 20.5 m: 4 of 4 calm
-      helps  B  0.355 → 0.061 m  now calm
-      helps  C  0.174 → 0.014 m  now calm
-      helps  D  0.179 → 0.101 m  now calm
-      helps  E  0.098 → 0.011 m
-
-    west + east, 14.5 m: 3 of 4 calm
-      helps  C  0.174 → 0.107 m  now calm
-      helps  D  0.179 → 0.138 m  now calm
-      helps  B  0.355 → 0.273 m
-
-    west, 6.0 m: 2 of 4 calm
-      helps  D  0.179 → 0.139 m  now calm
-      helps  B  0.355 → 0.324 m
-      helps  E  0.098 → 0.064 m
-      harms  C  0.174 → 0.230 m
-
-    Highest wave in any sea, with east + reef (●)
-      0         10
-    0 ###############
-    1 #░A····B····C·#
-    2 #░············#
-    3 #·············#
-    4 #D········●··E#
-    5 #···░░···░░●··#
-    6 ###░░░░··░░▒●##
-    7 ▒▒▒░░░░··░▒▒▒▒▒
-    8 ▒▒░░●●●●●●▒▒▒▒▒
-      · to 0.15 m   ░ to 0.3 m   ▒ to 0.45 m   ▓ to 0.75 m   █ higher
-
-    Recommended: east from 12,6 to 10,4 reflects 0.4, 8.5 m
-    Recommended: reef from 4,8 to 9,8 reflects 0.4, 12.0 m
-    Length: 20.5 m of 26.5 m
-    Calm berths: 4 of 4, up from 1
-
-    """
-  expect_report(three_walls_with("day A"), report, "--budget 26.5")
-}
-
-test "a day berth that loses its calm isn't named or counted" with scenarios {
-  report = """
-    sea   period  from  height  wavelength
-    wind   4.5 s  150°   0.3 m      24.4 m
-
-    Highest wave in any sea, today
-      0         10
-    0 ###############
-    1 #▒A▒░▒▒B▒▒░░C░#
-    2 #▒░░░░▒▒░░░░··#
-    3 #░░░░░░░░░····#
-    4 #D··░░░░░░···E#
-    5 #··░░▒▒▒░░░░░░#
-    6 ###▒▒▒▒▒▒▒▒▒▒##
-    7 ▓▓▓▓▒▒▒▒▒▒▒▒▒▒▒
-    8 ▒▓▓▒▒▒▒▒▒▒▒▒▒▒▒
-      · to 0.15 m   ░ to 0.3 m   ▒ to 0.45 m   ▓ to 0.75 m   █ higher
-
-    Calm berths today: 0 of 4, at a limit of 0.15 m
-    berth  highest wave  in sea
-    A           0.344 m  wind    rough
-    B           0.355 m  wind    rough
-    C           0.174 m  wind    rough
-    D           0.179 m  wind    rough
-    Day berths, not counted: E
-
-    Candidates, best first: 3 solved, 0 ruled out
-
-    reef from 4,8 to 9,8 reflects 0.4: 3 of 4 calm
-      helps  A  0.344 → 0.150 m  now calm
-      helps  B  0.355 → 0.119 m  now calm
-      helps  D  0.179 → 0.097 m  now calm
-      harms  C  0.174 → 0.192 m
-
-    east from 12,6 to 10,4 reflects 0.4: 1 of 4 calm
-      helps  C  0.174 → 0.104 m  now calm
-      helps  A  0.344 → 0.319 m
-      helps  B  0.355 → 0.299 m
-
-    west from 3,6 to 5,6 reflects 0.4: 1 of 4 calm
-      helps  D  0.179 → 0.139 m  now calm
-      helps  A  0.344 → 0.168 m
-      helps  B  0.355 → 0.324 m
-      harms  C  0.174 → 0.230 m
-
-    Highest wave in any sea, with reef (●)
-      0         10
-    0 ###############
-    1 #░A····B··░░C░#
-    2 #░··········░░#
-    3 #·············#
-    4 #D···········E#
-    5 #·········░░░░#
-    6 ###░░░···░░▒▒##
-    7 ▒▒▒░░░···░▒▒▒▒▒
-    8 ▒▒▒░●●●●●●▒▒▒▒▒
-      · to 0.15 m   ░ to 0.3 m   ▒ to 0.45 m   ▓ to 0.75 m   █ higher
-
-    Recommended: reef from 4,8 to 9,8 reflects 0.4
-    Calm berths: 3 of 4, up from 0
-    Still rough: C
-    Close to the limit: A
-
-    """
-  expect_report(three_walls_with("day E"), report)
-}
-
-test "day berths are named in the table's order, and keep their marks on the maps" with scenarios {
-  report = """
-    sea   period  from  height  wavelength
-    wind   4.5 s  150°   0.3 m      24.4 m
-
-    Highest wave in any sea, today
-      0         10
-    0 ###############
-    1 #▒A▒░▒▒B▒▒░░a░#
-    2 #▒░░░░▒▒░░░░··#
-    3 #░░░░░░░░░····#
-    4 #B··░░░░░░···E#
-    5 #··░░▒▒▒░░░░░░#
-    6 ###▒▒▒▒▒▒▒▒▒▒##
-    7 ▓▓▓▓▒▒▒▒▒▒▒▒▒▒▒
-    8 ▒▓▓▒▒▒▒▒▒▒▒▒▒▒▒
-      · to 0.15 m   ░ to 0.3 m   ▒ to 0.45 m   ▓ to 0.75 m   █ higher
-
-    Calm berths today: 1 of 2, at a limit of 0.15 m
-    berth  highest wave  in sea
-    A           0.344 m  wind    rough
-    E           0.098 m  wind    calm
-    Day berths, not counted: B-1 B-2 a
-
-    Candidates, best first: 3 solved, 0 ruled out
-
-    west from 3,6 to 5,6 reflects 0.4: 1 of 2 calm
-      helps  A  0.344 → 0.168 m
-      helps  E  0.098 → 0.064 m
-
-    east from 12,6 to 10,4 reflects 0.4: 1 of 2 calm
-      helps  A  0.344 → 0.319 m
-
-    reef from 4,8 to 9,8 reflects 0.4: 1 of 2 calm
-      helps  A  0.344 → 0.150 m  now calm
-      harms  E  0.098 → 0.152 m  no longer calm
-
-    Highest wave in any sea, with east (●)
-      0         10
-    0 ###############
-    1 #▒A░░░▒B░░░·a·#
-    2 #▒░░░░░░░░····#
-    3 #░░░░░░░░░····#
-    4 #B··░░░░░░●··E#
-    5 #··░░▒▒▒░░▒●··#
-    6 ###▒▒▒▒▒▒▒▒▒●##
-    7 ▒▓▓▒▒▒▒▒▒▒▒▒▒▒▒
-    8 ▒▒▒▒▒▒▒▒░░▒▒▒▒▒
-      · to 0.15 m   ░ to 0.3 m   ▒ to 0.45 m   ▓ to 0.75 m   █ higher
-
-    No breakwater is recommended: no candidate gives more calm berths and leaves all open.
-
-    """
-  expect_report(
-    three_walls_with("day a B\nday B  // the fuel dock").replace("C.#", "a.#").replace("#D", "#B"),
-    report,
-    "--show east",
-  )
-}
-
-test "no breakwater is needed if the guest berths are calm" with scenarios {
-  report = """
-    sea   period  from  height  wavelength
-    wind   4.5 s  150°   0.3 m      24.4 m
-
-    Highest wave in any sea, today
-      0         10
-    0 ###############
-    1 #▒A▒░▒▒B▒▒░░C░#
-    2 #▒░░░░▒▒░░░░··#
-    3 #░░░░░░░░░····#
-    4 #D··░░░░░░···E#
-    5 #··░░▒▒▒░░░░░░#
-    6 ###▒▒▒▒▒▒▒▒▒▒##
-    7 ▓▓▓▓▒▒▒▒▒▒▒▒▒▒▒
-    8 ▒▓▓▒▒▒▒▒▒▒▒▒▒▒▒
-      · to 0.15 m   ░ to 0.3 m   ▒ to 0.45 m   ▓ to 0.75 m   █ higher
-
-    Calm berths today: 1 of 1, at a limit of 0.15 m
-    berth  highest wave  in sea
-    E           0.098 m  wind    calm
-    Day berths, not counted: A B C D
-
-    Candidates, best first: 3 solved, 0 ruled out
-
-    west from 3,6 to 5,6 reflects 0.4: 1 of 1 calm
-      helps  E  0.098 → 0.064 m
-
-    east from 12,6 to 10,4 reflects 0.4: 1 of 1 calm
-      no berth changes much
-
-    reef from 4,8 to 9,8 reflects 0.4: 0 of 1 calm
-      harms  E  0.098 → 0.152 m  no longer calm
-
-    No breakwater is needed: every berth is calm today.
-
-    """
-  expect_report(three_walls_with("day D C B A"), report)
-}
-
-test "a wrong day line is refused with its number, and so is a harbor with no guest berth"
-    with scenarios {
-  (text, message) = each(
-    (
-      three_walls_with("day A b"),
-      "line 5: expected a berth's mark, as it's drawn on the map, but found `b`",
-    ),
-    (
-      three_walls_with("day A\nday B-1").replace("C.#", "a.#").replace("#D", "#B"),
-      "line 6: expected a berth's mark, as it's drawn on the map, but found `B-1`",
-    ),
-    (
-      three_walls_with("day A B C\nday D E"),
-      "there's no guest berth, since every berth is a day berth",
-    ),
-  )
-  with_harbor(text, () => { expect run_command("harbor") == refusal(message) })
-}
-
 test "with day berths, the report on any small harbor is the plain model's" (seed: u32)
     with scenarios {
   set_time_limit(120s)
@@ -637,66 +300,6 @@ test "in bays with many candidates and day berths, the plans are the plain model
 
     // At least one of them leads to a plan of several breakwaters.
     expect printed.any(report => report.contains(" + wall"))
-  })
-}
-
-// Leaves out the maps, and the line that names the day berths.
-fn without_marks(printed: Str) -> List<Str> {
-  printed.lines()
-    .filter(line => line != "" and not line[0].is_digit() and not line.starts_with("Day berths"))
-}
-
-// None of these walls is in any boat's way, so only the waves could tell the two harbors apart.
-test "whichever berths are day berths, the findings are those with their letters rubbed out"
-    with scenarios {
-  set_time_limit(120s)
-  chosen = each(1..31)
-  letters =
-    [0, 1, 2, 3, 4].filter(bit => ((chosen >> bit) & 1) == 1).map(bit => "ABCDE"[bit..bit + 1])
-  var rubbed_out: Text = three_walls
-  for letter in letters { rubbed_out = rubbed_out.replace(letter, ".") }
-
-  with_harbor(three_walls_with("day {letters.join(" ")}"), () => {
-    scenarios.write_file("rubbed-out", rubbed_out)
-    for options in ["", "--budget 26.5"] {
-      run = run_command("harbor {options}")
-      expect run.exit_code == 0
-      expect without_marks(run.stdout) == without_marks(run_command("rubbed-out {options}").stdout)
-    }
-  })
-}
-
-test "a day berth isn't cut off or built on, and is no way out for a guest" with scenarios {
-  bay = """
-    cell 1
-    depth 4
-    limit 0.2
-    passage 2
-    day B C
-    shore # reflects 0.5
-    sea wind period 5 from 180 height 0.3
-    breakwater mole from 4,5 to 8,5 reflects 0.4
-    breakwater pen from 8,1 to 10,3 reflects 0.4
-    breakwater pier from 10,5 to 10,5 reflects 0.4
-    map
-    ############
-    #.A.......C#
-    #..........#
-    #..........#
-    #..........#
-    ####.....BB#
-    ............
-    """
-  with_harbor(bay, () => {
-    expect run_command("harbor").stdout.contains("""
-      mole from 4,5 to 8,5 reflects 0.4: ruled out, cuts off A C
-
-      pen from 8,1 to 10,3 reflects 0.4: ruled out, cuts off C
-
-      pier from 10,5 to 10,5 reflects 0.4: ruled out, cuts off B
-
-      No breakwater is recommended
-      """)
   })
 }
 
