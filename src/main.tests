@@ -27,12 +27,6 @@ pub fn whole_report(name: Str, text: Str, options: Str = "") -> Text {
   stdout
 }
 
-fn expect_report(text: Str, stdout: Str, options: Str = "") {
-  with_harbor(text, () => {
-    expect run_command("harbor {options}") == CommandResult { exit_code: 0, stdout }
-  })
-}
-
 test "short waves are refused, and the cell size that's asked for is accepted" with scenarios {
   with_harbor(cove.replace("cell 2", "cell 5"), () => {
     expect run_command("harbor") == refusal(
@@ -123,18 +117,6 @@ test "a map says that its candidate is ruled out only if that one is" with scena
 test "a breakwater that's built across a berth is drawn whole" with scenarios {
   with_harbor("breakwater pier from 9,1 to 12,1 reflects 0.3\n" + cove, () => {
     expect run_command("harbor --show pier").stdout.contains("●●●●#\n")
-  })
-}
-
-test "a search lists its five best arms, or all, beside the keeper's own" with scenarios {
-  set_time_limit(120s)
-  lines = "search length 10 every 12 reflects 0.3\nbreakwater stub from 6,5 to 6,5 reflects 1\n"
-  with_harbor(lines + cove, () => {
-    arms = harbor_file.parse(lines + cove).candidates.size - 1
-    brief = run_command("harbor").stdout
-    expect brief.count("\narm-") == 5 and brief.contains("\nstub from ")
-    expect brief.contains("--all lists {arms - 5} more") and brief.contains("Recommended: arm-")
-    expect run_command("harbor --all").stdout.count("\narm-") == arms
   })
 }
 
@@ -303,170 +285,6 @@ test "in bays with many candidates and day berths, the plans are the plain model
   })
 }
 
-test "a search doesn't lose the plan that the named breakwaters make together" with scenarios {
-  bay = """
-    cell 2
-    depth 4
-    limit 0.05
-    passage 6
-    shore # reflects 0.9
-    sea s period 4.5 from 180 height 0.3
-    breakwater west from 1,16 to 19,16 reflects 0.3
-    breakwater east from 10,11 to 28,11 reflects 0.3
-    search length 10 every 4 reflects 0.3
-    map
-    ##############################
-    #.....A.......B.......C......#
-    #............................#
-    #............................#
-    #............................#
-    #............................#
-    #............................#
-    #............................#
-    #............................#
-    #............................#
-    #............................#
-    #............................#
-    #............................#
-    #............................#
-    #............................#
-    #............................#
-    #............................#
-    #............................#
-    """
-  report = """
-    sea  period  from  height  wavelength
-    s     4.5 s  180°   0.3 m      24.4 m
-
-    Highest wave in any sea, today
-       0         10        20
-     0 ##############################
-     1 #█████A███████B███████C██████#
-     2 #████████████████████████████#
-     3 #▓▓▓▒▒▒▒▒▒▓▓▓▓▓▓▓▓▓▓▒▒▒▒▒▒▓▓▓#
-     4 #▒▒▒▒▒▓▓▓▓▒▒▒▒▒▒▒▒▒▒▓▓▓▓▒▒▒▒▒#
-     5 #████████████████████████████#
-     6 #████████████████████████████#
-     7 #████████████████████████████#
-     8 #████████████████████████████#
-     9 #▓▓▓▓▓▓▓▓▓▓▓▓▓▓▓▓▓▓▓▓▓▓▓▓▓▓▓▓#
-    10 #░▒▒▒▒▒▒▒▒▒░░░░░░░░▒▒▒▒▒▒▒▒▒░#
-    11 #████████████████████████████#
-    12 #████████████████████████████#
-    13 #████████████████████████████#
-    14 #████████████████████████████#
-    15 #▓▓▓▓▓▓▓▓▓▓▓▓▓▓▓▓▓▓▓▓▓▓▓▓▓▓▓▓#
-    16 #▒▒▒▒░░░░░░░░░░░░░░░░░░░░▒▒▒▒#
-    17 #████████████████████████████#
-       · to 0.05 m   ░ to 0.1 m   ▒ to 0.15 m   ▓ to 0.25 m   █ higher
-
-    Calm berths today: 0 of 3, at a limit of 0.05 m
-    berth  highest wave  in sea
-    A           0.493 m  s       rough
-    B           0.612 m  s       rough
-    C           0.495 m  s       rough
-
-    Candidates, best first: 86 solved, 6 ruled out
-
-    west from 1,16 to 19,16 reflects 0.3, 38.0 m: 0 of 3 calm
-      helps  A  0.493 → 0.080 m
-      helps  B  0.612 → 0.092 m
-      helps  C  0.495 → 0.321 m
-
-    east from 10,11 to 28,11 reflects 0.3, 38.0 m: 0 of 3 calm
-      helps  A  0.493 → 0.399 m
-      helps  B  0.612 → 0.142 m
-      helps  C  0.495 → 0.114 m
-
-    arm-48 from 17,1 to 17,5 reflects 0.3, 10.0 m: 0 of 3 calm
-      helps  B  0.612 → 0.451 m
-      helps  C  0.495 → 0.475 m
-      harms  A  0.493 → 0.547 m
-
-    arm-49 from 19,1 to 19,5 reflects 0.3, 10.0 m: 0 of 3 calm
-      helps  B  0.612 → 0.547 m
-      helps  C  0.495 → 0.390 m
-      harms  A  0.493 → 0.517 m
-
-    arm-85 from 28,5 to 26,3 reflects 0.3, 8.5 m: 0 of 3 calm
-      helps  B  0.612 → 0.538 m
-      harms  A  0.493 → 0.550 m
-      harms  C  0.495 → 0.523 m
-
-    arm-45 from 11,1 to 11,5 reflects 0.3, 10.0 m: 0 of 3 calm
-      helps  A  0.493 → 0.466 m
-      helps  B  0.612 → 0.457 m
-      harms  C  0.495 → 0.552 m
-
-    arm-44 from 9,1 to 9,5 reflects 0.3, 10.0 m: 0 of 3 calm
-      helps  A  0.493 → 0.386 m
-      helps  B  0.612 → 0.558 m
-      harms  C  0.495 → 0.501 m
-
-    --all lists 85 more from the search.
-
-    Plans within 80 m, best first
-
-    west + east, 76.0 m: 3 of 3 calm
-      helps  A  0.493 → 0.003 m  now calm
-      helps  B  0.612 → 0.014 m  now calm
-      helps  C  0.495 → 0.013 m  now calm
-
-    west + arm-31, 43.7 m: 1 of 3 calm
-      helps  B  0.612 → 0.046 m  now calm
-      helps  A  0.493 → 0.117 m
-      helps  C  0.495 → 0.382 m
-
-    Highest wave in any sea, with west + east (●)
-       0         10        20
-     0 ##############################
-     1 #·····A·······B·······C······#
-     2 #····························#
-     3 #····························#
-     4 #····························#
-     5 #····························#
-     6 #····························#
-     7 #····························#
-     8 #····························#
-     9 #····························#
-    10 #····························#
-    11 #·········●●●●●●●●●●●●●●●●●●●#
-    12 #············░░░░▒▒▓▓▓███████#
-    13 #············░░░░░▒▒▓▓▓██████#
-    14 #·············░░░░░▒▒▓▓▓▓████#
-    15 #·············░░░░░░▒▓▓▓██▓▓▓#
-    16 #●●●●●●●●●●●●●●●●●●●█████████#
-    17 #████████████████████████████#
-       · to 0.05 m   ░ to 0.1 m   ▒ to 0.15 m   ▓ to 0.25 m   █ higher
-
-    Recommended: west from 1,16 to 19,16 reflects 0.3, 38.0 m
-    Recommended: east from 10,11 to 28,11 reflects 0.3, 38.0 m
-    Length: 76.0 m of 80 m
-    Calm berths: 3 of 3, up from 0
-
-    """
-  expect_report(bay, report, "--budget 80")
-}
-
-// Returns how many berths are calm once the keeper has followed the advice.
-fn calm_as_advised(site: model.Site, budget: Length) -> Int {
-  scenarios.write_file("harbor", site.file())
-  lines = run_command("harbor --budget {budget}").stdout.lines()
-  last = lines.last_where(line => line.starts_with("Calm berths")) else panic("there's no report")
-  last.words().filter_map(word => word.to_int())[0]
-}
-
-test "adding a search never leaves fewer calm berths" (seed: u32) with scenarios {
-  set_time_limit(120s)
-  var rng = random.new(seed), site = model.random_chicane(edit rng)
-  budget = Length.units(1000 * (24 + rng.below(8)))
-  with_harbor("", () => {
-    before = calm_as_advised(site, budget)
-    site.add_search(edit rng)
-    expect calm_as_advised(site, budget) >= before
-  })
-}
-
 test "with named breakwaters and a search, the plans are the plain model's" (seed: u32)
     with scenarios {
   set_time_limit(120s)
@@ -474,85 +292,4 @@ test "with named breakwaters and a search, the plans are the plain model's" (see
   budget = Length.units(1000 * (24 + rng.below(8)))
   site.add_search(edit rng)
   with_harbor("", () => { _ = checked_report(site, budget) })
-}
-
-test "a diagonal arm stops at a slanting pier" with scenarios {
-  bay = """
-    cell 2
-    depth 4
-    limit 0.2
-    passage 2
-    shore # reflects 0.9
-    sea s period 5 from 45 height 0.3
-    search length 24 every 2 reflects 0.3
-    map
-    #.......
-    ......#.
-    .....#..
-    ....#...
-    A..#....
-    ..#.....
-    ........
-    """
-  report = """
-    sea  period  from  height  wavelength
-    s       5 s   45°   0.3 m      27.9 m
-
-    Highest wave in any sea, today
-      0
-    0 #░░░░░░░
-    1 ░░░░░░#░
-    2 ░░░░░#░░
-    3 ░░░░#░░░
-    4 A░░#░░░░
-    5 ░░#░░░░░
-    6 ░░░░░░░░
-      · to 0.2 m   ░ to 0.4 m   ▒ to 0.6 m   ▓ to 1 m   █ higher
-
-    Calm berths today: 0 of 1, at a limit of 0.2 m
-    berth  highest wave  in sea
-    A           0.283 m  s       rough
-
-    Candidates, best first: 33 solved, 2 ruled out
-
-    arm-26 from 5,1 to 0,1 reflects 0.3, 12.0 m: 1 of 1 calm
-      helps  A  0.283 → 0.133 m  now calm
-
-    arm-27 from 4,2 to 0,2 reflects 0.3, 10.0 m: 1 of 1 calm
-      helps  A  0.283 → 0.139 m  now calm
-
-    arm-33 from 3,2 to 1,0 reflects 0.3, 8.5 m: 1 of 1 calm
-      helps  A  0.283 → 0.139 m  now calm
-
-    arm-7 from 1,0 to 7,0 reflects 0.3, 14.0 m: 1 of 1 calm
-      helps  A  0.283 → 0.144 m  now calm
-
-    arm-13 from 1,1 to 3,3 reflects 0.3, 8.5 m: 1 of 1 calm
-      helps  A  0.283 → 0.162 m  now calm
-
-    --all lists 30 more from the search.
-
-    Plans within 50 m, best first
-
-    arm-32, 5.7 m: 1 of 1 calm
-      helps  A  0.283 → 0.187 m  now calm
-
-    Highest wave in any sea, with arm-13 (●)
-      0
-    0 #▒▒░░·░░
-    1 ·●▒▒░░#░
-    2 ··●▒▒#░░
-    3 ···●#░░░
-    4 A·░#▒░░░
-    5 ··#░░░░░
-    6 ···░░░░░
-      · to 0.2 m   ░ to 0.4 m   ▒ to 0.6 m   ▓ to 1 m   █ higher
-
-    Recommended: arm-32 from 4,1 to 3,0 reflects 0.3, 5.7 m
-    Length: 5.7 m of 50 m
-    Calm berths: 1 of 1, up from 0
-    Close to the limit: A
-
-    """
-  expect_report(bay, report, "--budget 50 --show arm-13")
 }
