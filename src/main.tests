@@ -1,7 +1,5 @@
 // Runs the real main on a simulated machine. The tests that do so are in command/, by subject.
-import random
 import server/scenarios { CommandResult, run_command }
-import ./model
 import ./sketches { cove, three_walls }
 
 pub fn with_harbor(text: Str, scene: fn()) {
@@ -137,64 +135,6 @@ test "the example gives the advice that the README shows" with scenarios {
   })
 }
 
-// Compares the output for a random harbor with the plain model's, and returns it.
-fn checked_output(seed: u32) -> Text {
-  var rng = random.new(seed)
-  checked_report(model.random_site(edit rng), none)
-}
-
-fn checked_report(site: model.Site, budget: Length?) -> Text {
-  scenarios.write_file("harbor", site.file())
-  options = if budget is some(meters) { "--budget {meters}" } else { "" }
-  run = run_command("harbor --all {options}")
-  if site.refusal() is some(message) {
-    expect run == refusal(message)
-  } else {
-    expect run.exit_code == 0 and model.gist(run.stdout) == site.report(budget)
-  }
-
-  run.stdout + run.stderr
-}
-
-test "the report on any small harbor is the plain model's" (seed: u32) with scenarios {
-  set_time_limit(120s)
-  with_harbor("", () => { _ = checked_output(seed) })
-}
-
-test "any candidate's map is the plain model's, even if it's ruled out" (seed: u32) with scenarios {
-  set_time_limit(120s)
-  var rng = random.new(seed), site = model.random_site(edit rng)
-  while site.refusal() is not none { site = model.random_site(edit rng) }
-  with_harbor(site.file(), () => {
-    for (name, map) in site.candidate_maps() {
-      printed = run_command("harbor --show {name}").stdout
-      expect model.gist(printed).join("\n").contains(map)
-    }
-  })
-}
-
-test "the model's harbors lead to every kind of finding" with scenarios {
-  set_time_limit(120s)
-  with_harbor("", () => {
-    printed = List.filled_by(200, seed => checked_output(u32(seed))).join("")
-    for finding in [
-      "even today",
-      "ruled out, cuts",
-      "now calm",
-      "no longer calm",
-      "changes much",
-      "No breakwater is needed",
-      "No breakwater is recommended",
-      "Still rough",
-      "No longer calm",
-      "calm, but close",
-      "Close to the limit",
-    ] {
-      expect printed.contains(finding)
-    }
-  })
-}
-
 test "a budget is written like any other length, or it's a wrong option" with scenarios {
   with_harbor(cove, () => {
     for word in [
@@ -227,69 +167,4 @@ test "each sea's last map has the whole plan built" with scenarios {
     expect printed.contains("\nWave height in sea wind, with west + east + reef (●)\n")
     expect printed.contains("\n6 ###●●●···░░▒●##\n7 ▒▒▒░░░···░░▒▒▒▒\n8 ▒▒░░●●●●●●▒▒▒▒▒\n")
   })
-}
-
-test "with any budget, the report on any small harbor is the plain model's" (seed: u32)
-    with scenarios {
-  set_time_limit(120s)
-  var rng = random.new(seed)
-  site = model.random_site(edit rng)
-  with_harbor("", () => {
-    _ = checked_report(site, Length.units(500 * (1 + rng.below(60))))
-  })
-}
-
-fn check_bay(seed: u32) {
-  var rng = random.new(seed)
-  site = model.random_bay(edit rng)
-  with_harbor("", () => {
-    _ = checked_report(site, Length.units(1000 * (10 + rng.below(20))))
-  })
-}
-
-test "in bays with many candidates, the plans are the plain model's" with scenarios {
-  set_time_limit(120s)
-
-  // The report changes if a round adds to nine plans (27, 29) or eleven (327, 569), if a plan
-  // counts twice (47), if the rounds end later (1, 2) or sooner (37), or if nothing is left out
-  // (451).
-  check_bay(each(1, 2, 27, 29, 37, 47, 327, 451, 569))
-}
-
-test "with day berths, the report on any small harbor is the plain model's" (seed: u32)
-    with scenarios {
-  set_time_limit(120s)
-  var rng = random.new(seed)
-  var site = if rng.below(2) == 0 {
-    model.random_site(edit rng)
-  } else {
-    model.random_basin(edit rng)
-  }
-
-  site.name_day_berths(edit rng)
-  budget: Length? = if rng.below(2) == 0 { none } else { Length.units(500 * (1 + rng.below(60))) }
-  with_harbor("", () => { _ = checked_report(site, budget) })
-}
-
-test "in bays with many candidates and day berths, the plans are the plain model's" with scenarios {
-  set_time_limit(120s)
-  with_harbor("", () => {
-    printed = List.filled_by(4, seed => {
-      var rng = random.new(u32(seed + 1)), site = model.random_bay(edit rng)
-      site.name_day_berths(edit rng)
-      checked_report(site, 12)
-    })
-
-    // At least one of them leads to a plan of several breakwaters.
-    expect printed.any(report => report.contains(" + wall"))
-  })
-}
-
-test "with named breakwaters and a search, the plans are the plain model's" (seed: u32)
-    with scenarios {
-  set_time_limit(120s)
-  var rng = random.new(seed), site = model.random_chicane(edit rng)
-  budget = Length.units(1000 * (24 + rng.below(8)))
-  site.add_search(edit rng)
-  with_harbor("", () => { _ = checked_report(site, budget) })
 }
