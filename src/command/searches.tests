@@ -78,6 +78,61 @@ test "a search doesn't lose the plan that the named breakwaters make together" w
   expect report.contains("west + arm-31, 43.7 m: 1 of 3 calm\n")
 }
 
+test "the named breakwaters' plan wins if it calms as many berths and is shorter" with scenarios {
+  bay = """
+    cell 2
+    depth 4
+    limit 0.05
+    passage 2
+    shore # reflects 0.9
+    sea wind period 5 from 150 height 0.3
+    breakwater west from 1,3 to 3,3 reflects 0
+    breakwater east from 3,7 to 8,7 reflects 0.3
+    breakwater spur from 3,5 to 8,5 reflects 0.3
+    search length 6 every 4 reflects 0.3
+    map
+    ##########
+    #.A..B..C#
+    #........#
+    #........#
+    #........#
+    #........#
+    #........#
+    #........#
+    """
+  report = whole_report("named-plan-is-shorter", bay, "--budget 36")
+
+  // The rounds of all the candidates calm all three too, but with a longer plan.
+  expect report.contains("west + spur, 18.0 m: 3 of 3 calm\n")
+  expect report.contains("Length: 18.0 m of 36 m\n")
+}
+
+test "a shorter plan is listed even if only the named breakwaters' rounds tried it" with scenarios {
+  bay = """
+    cell 2
+    depth 4
+    limit 0.02
+    passage 2
+    shore # reflects 0.9
+    sea wind period 5 from 165 height 0.3
+    breakwater west from 1,3 to 5,3 reflects 0.2
+    breakwater east from 3,5 to 8,5 reflects 0.2
+    breakwater spur from 1,7 to 6,7 reflects 0.3
+    search length 4 every 4 reflects 0.3
+    map
+    ##########
+    #.A..B..C#
+    #........#
+    #........#
+    #........#
+    #........#
+    #........#
+    #........#
+    """
+  report = whole_report("named-plan-is-listed", bay, "--budget 40")
+  expect report.contains("west + east, 22.0 m: 2 of 3 calm\n")
+}
+
 // Returns how many berths are calm once the keeper has followed the advice.
 fn calm_as_advised(site: model.Site, budget: Length) -> Int {
   scenarios.write_file("harbor", site.file())
