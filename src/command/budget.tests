@@ -82,6 +82,29 @@ test "if no plan within the budget gains, none is listed or mapped" with scenari
   expect not report.contains("Plans within") and not report.contains("●")
 }
 
+test "with no candidates, a budget finds no plan" with scenarios {
+  bay = """
+    cell 2
+    depth 4
+    limit 0.2
+    passage 4
+    shore # reflects 0.9
+    shore : reflects 0.2
+    sea wind period 5 from 160 height 0.3
+    map
+    ###::::#####
+    #A.......C.#
+    #..........#
+    #..........#
+    #B.........#
+    #####......#
+    ............
+    """
+  report = whole_report("no-candidates-with-budget", bay, "--budget 20")
+  expect report.contains("There are no candidates to try.")
+  expect report.contains("no plan was found within 20 m")
+}
+
 test "if every berth is calm today, a budget lists no plan" with scenarios {
   bay = """
     cell 2

@@ -1,6 +1,6 @@
 // Which maps are printed, and what's built on the last of them.
 import server/scenarios { run_command }
-import ../main { refusal, with_harbor }
+import ../main { refusal, whole_report, with_harbor }
 import ../sketches { cove, three_walls }
 
 test "the recommended candidate is mapped, unless another is asked for" with scenarios {
@@ -38,6 +38,39 @@ test "a breakwater that's built across a berth is drawn whole" with scenarios {
   with_harbor("breakwater pier from 9,1 to 12,1 reflects 0.3\n" + cove, () => {
     expect run_command("harbor --show pier").stdout.contains("●●●●#\n")
   })
+}
+
+test "each sea gets its own maps, and seas that share a period are printed together"
+    with scenarios {
+  bay = """
+    cell 2
+    depth 4
+    limit 0.2
+    passage 4
+    shore # reflects 0.9
+    shore : reflects 0.2
+    sea wind period 5 from 160 height 0.3
+    sea ferry period 7 from 200 height 0.15
+    sea gale period 5 from 230 height 0.25
+    breakwater mole from 5,5 to 8,5 reflects 0.3
+    map
+    ###::::#####
+    #A.......C.#
+    #..........#
+    #..........#
+    #B.........#
+    #####......#
+    ............
+    """
+  report = whole_report("each-sea", bay, "--each-sea")
+  expect report.lines().filter(line => line.starts_with("Wave height")).join("\n") == """
+    Wave height in sea wind, today
+    Wave height in sea gale, today
+    Wave height in sea ferry, today
+    Wave height in sea wind, with mole (●)
+    Wave height in sea gale, with mole (●)
+    Wave height in sea ferry, with mole (●)
+    """
 }
 
 test "each sea's last map has the whole plan built" with scenarios {

@@ -15,6 +15,35 @@ test "short waves are refused, and the cell size that's asked for is accepted" w
   })
 }
 
+test "if several seas are too short, the cell size that's asked for suits the shortest"
+    with scenarios {
+  bay = """
+    cell 3
+    depth 4
+    limit 0.2
+    passage 4
+    shore # reflects 0.9
+    shore : reflects 0.2
+    sea wind period 5 from 160 height 0.3
+    sea chop period 3.5 from 200 height 0.1
+    sea ripple period 4 from 180 height 0.1
+    map
+    ###::::#####
+    #A.......C.#
+    #..........#
+    #..........#
+    #B.........#
+    #####......#
+    ............
+    """
+  with_harbor(bay, () => {
+    expect run_command("harbor") == refusal(
+      "the waves of sea chop are 17.179 m long, which is less than 10 cells. "
+        + "Redraw the map with cells of at most 1.717 m"
+    )
+  })
+}
+
 test "the smallest cell is asked for if it will do, and none is if it won't" with scenarios {
   with_harbor("", () => {
     ripples = cove.replace("period 4.5", "period 0.1").replace("passage 4", "passage 0.002")
@@ -42,6 +71,55 @@ test "berths that are already cut off are refused" with scenarios {
   with_harbor(cove.replace("passage 4", "passage 10"), () => {
     expect run_command("harbor")
       == refusal("even today, no passage 10 m wide leads from open water to these berths: A B")
+  })
+}
+
+test "a harbor is refused if its entrance is narrower than the passage" with scenarios {
+  bay = """
+    cell 2
+    depth 4
+    limit 0.2
+    passage 4
+    shore # reflects 0.9
+    shore : reflects 0.2
+    sea wind period 5 from 160 height 0.3
+    map
+    ###::::#####
+    #A.......C.#
+    #..........#
+    #..........#
+    #B.........#
+    ##########.#
+    ............
+    """
+  with_harbor(bay, () => {
+    expect run_command("harbor")
+      == refusal("even today, no passage 4 m wide leads from open water to these berths: A B C")
+  })
+}
+
+test "a name to show is refused if no candidate has it" with scenarios {
+  bay = """
+    cell 2
+    depth 4
+    limit 0.2
+    passage 4
+    shore # reflects 0.9
+    shore : reflects 0.2
+    sea wind period 5 from 160 height 0.3
+    breakwater dam from 5,5 to 10,5 reflects 0.3
+    breakwater mole from 5,5 to 8,5 reflects 0.3
+    map
+    ###::::#####
+    #A.......C.#
+    #..........#
+    #..........#
+    #B.........#
+    #####......#
+    ............
+    """
+  with_harbor(bay, () => {
+    expect run_command("harbor --show pier") == refusal("no candidate is named pier")
   })
 }
 

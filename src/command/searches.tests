@@ -19,6 +19,31 @@ test "a search lists its five best arms, or all, beside the keeper's own" with s
   })
 }
 
+test "all the arms include those that are ruled out, with the berths that they cut off"
+    with scenarios {
+  bay = """
+    cell 2
+    depth 4
+    limit 0.2
+    passage 4
+    shore # reflects 0.9
+    shore : reflects 0.2
+    sea wind period 5 from 160 height 0.3
+    search length 8 every 20 reflects 0.3
+    map
+    ###::::#####
+    #A.......C.#
+    #..........#
+    #..........#
+    #B.........#
+    #####......#
+    ............
+    """
+  report = whole_report("all-arms", bay, "--all")
+  expect report.contains("arm-1 from 1,4 to 1,1 reflects 0.3: ruled out, cuts off A B\n")
+  expect report.count("\narm-") == 8 and not report.contains("--all lists")
+}
+
 test "a diagonal arm stops at a slanting pier" with scenarios {
   bay = """
     cell 2
