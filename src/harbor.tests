@@ -1,6 +1,6 @@
-import random
 import ./harbor_file
 import ./model
+import ./sites
 import ./sketches { sketch }
 
 fn harbor_of(rows: [Str], passage: Length) -> Harbor {
@@ -33,14 +33,10 @@ fn check_losses(site: model.Site) {
 
 test "any breakwater cuts off the berths that the plain model says" (seed: u32) {
   set_time_limit(120s)
-  var rng = random.new(seed), site = model.random_basin(edit rng)
-  while site.refusal() is not none { site = model.random_basin(edit rng) }
-  check_losses(site)
+  check_losses(sites.accepted(seed, sites.random_basin))
 }
 
 test "boats of any shape are cut off as the plain model says" (seed: u32) {
   set_time_limit(120s)
-  var rng = random.new(seed), site = model.random_marina(edit rng)
-  while site.refusal() is not none { site = model.random_marina(edit rng) }
-  check_losses(site)
+  check_losses(sites.accepted(seed, sites.random_marina))
 }

@@ -1,18 +1,18 @@
 // A slow, plain reading of README.md and NOTES.md, to compare whole reports with. It borrows the
 // wavenumber, the solver and a search's arms, and works out the rest from the map's own characters.
-import random
+// sites.tests draws the harbors for it.
 import ./chart { Chart, Reflection, Shore }
 import ./grid { Area, Cell, Grid }
 import ./helmholtz { Basin }
 import ./sea { Sea }
 import ./search { Search }
-import ./sketches { neighbors, random_rows, sketch }
+import ./sketches { neighbors }
 import ./units { Length, Meters }
 
-data Wall { name: Text, start: Cell, end: Cell, reflection: Reflection }
+pub data Wall { name: Text, start: Cell, end: Cell, reflection: Reflection }
 
 // Its cells are 2 m and its depth is 3 m. Each berth has a letter of its own.
-pub type Site {
+pub data Site {
   limit: Length,
   passage: Length,
   seas: List<Sea>,
@@ -22,128 +22,7 @@ pub type Site {
   search: Search? = none,
 }
 
-fn random_cell(edit rng: random.Rng, area: Area) -> Cell {
-  Cell { column: rng.below(area.right), row: rng.below(area.bottom) }
-}
-
-pub fn random_site(edit rng: random.Rng) -> Site {
-  rows = random_rows(edit rng, "#:........")
-  random_site_on(edit rng, rows)
-}
-
-// It's walled on three sides, so a breakwater often leaves a berth as the only gap.
-pub fn random_basin(edit rng: random.Rng) -> Site {
-  rows = random_rows(edit rng, "#...................").map(row => "#{row}#")
-  random_site_on(edit rng, ["#".repeat(rows[0].size)] + rows)
-}
-
-// A basin whose boats have grown into any shape, so that a breakwater often leaves one no room.
-pub fn random_marina(edit rng: random.Rng) -> Site {
-  var site = random_basin(edit rng)
-  for _ in 0..rng.below(40) {
-    cell = random_cell(edit rng, site.marks.area)
-    next = cell.moved(grid.Step { east: rng.below(3) - 1, south: rng.below(3) - 1 })
-    if not site.marks.area.has(next) or site.marks.at(next) != '.' { continue }
-    between = [Cell { ..cell, row: next.row }, Cell { ..next, row: cell.row }]
-    if site.marks.at(cell) is 'A'..='E' and between.any(each => is_water(site.marks, each)) {
-      site.marks.set(next, site.marks.at(cell))
-    }
-  }
-
-  site
-}
-
-// A bay with more short walls than a round keeps plans, and waves that take several to calm.
-pub fn random_bay(edit rng: random.Rng) -> Site {
-  var site = random_site_on(edit rng, ["##########"] + List.filled(6, "#........#"))
-  site.seas = [Sea { ..site.seas[0], comes_from: F64(150 + rng.below(61)), height: 0.25 }]
-  site.limit = Length.units(80 + rng.below(80))
-  site.passage = 2
-  site.walls = List.filled_by(13, index => {
-    start = Cell { column: 1 + rng.below(8), row: 2 + rng.below(5) }
-    end = Cell { column: start.column - 1 + rng.below(3), row: start.row - rng.below(2) }
-    Wall { name: "wall{index}", start, end, reflection: F64(rng.below(5)) / 4.0 }
-  })
-
-  site
-}
-
-// A bay with a long wall from each side, and waves that it often takes both of them to calm.
-pub fn random_chicane(edit rng: random.Rng) -> Site {
-  rows: List<Text> = ["##########", "#.A..B..C#"] + List.filled(6, "#........#")
-  (west, east) = if rng.below(2) == 0 { (4, 7) } else { (7, 4) }
-  ends = [((1, west), (5 + rng.below(3), west)), ((2 + rng.below(3), east), (8, east))]
-  Site {
-    limit: Length.units(8 + rng.below(12)),
-    passage: 2,
-    seas: [Sea { name: "sea0", period: 5.0, comes_from: F64(150 + rng.below(61)), height: 0.25 }],
-    walls: List.filled_by(2, index => {
-      (start, end) = ends[index]
-      Wall {
-        name: "wall{index}",
-        start: Cell { column: start.0, row: start.1 },
-        end: Cell { column: end.0, row: end.1 },
-        reflection: F64(rng.below(3)) / 10.0,
-      }
-    }),
-    marks: Grid.new(Area.of_size(10, 8), cell => Char(rows[cell.row][cell.column])),
-  }
-}
-
-// Adds a search line. The map's only shore has to be rock.
-pub fn Site.add_search(edit self, edit rng: random.Rng) {
-  wanted = Search {
-    length: Length.units(2000 + 1000 * rng.below(3)),
-    spacing: Length.units(4000 + 2000 * rng.below(3)),
-    reflection: F64(rng.below(5)) / 4.0,
-  }
-
-  @search = wanted
-  for arm in search.arms([wanted], sketch(drawn_rows(@marks).map(row => row[..])).chart, 2) {
-    @walls.push(Wall { name: arm.name, start: arm.start, end: arm.end, reflection: arm.reflection })
-  }
-}
-
 fn Site.named_walls(self) -> List<Wall> { @walls.filter(wall => not wall.name.starts_with("arm-")) }
-
-fn random_site_on(edit rng: random.Rng, rows: [Text]) -> Site {
-  area = Area.of_size(rows[0].size, rows.size)
-  var marks = Grid.new(area, cell => Char(rows[cell.row][cell.column]))
-  for letter in "CAEBD".chars {
-    cell = random_cell(edit rng, area)
-    marks.set(cell, letter)
-    beside = cell.moved(grid.sides[rng.below(4)])
-    if area.has(beside) and rng.below(2) == 0 { marks.set(beside, letter) }
-  }
-
-  seas = List.filled_by(1 + rng.below(3), index => Sea {
-    name: "sea{index}",
-    period: F64(5 + rng.below(2)),
-    comes_from: F64(rng.below(361)),
-    height: Length.units(150 + rng.below(100)),
-  })
-
-  walls = List.filled_by(1 + rng.below(4), index => Wall {
-    name: "wall{index}",
-    start: random_cell(edit rng, area),
-    end: random_cell(edit rng, area),
-    reflection: F64(rng.below(5)) / 4.0,
-  })
-
-  Site {
-    limit: Length.units(120 + rng.below(150)),
-    passage: Length.units(500 * (1 + rng.below(4 * min(3, area.right)))),
-    seas,
-    walls: walls.filter(wall => wall.cells().any(cell => is_water(marks, cell))),
-    marks,
-  }
-}
-
-// Makes day berths of one to three marks, which may be the same, or all that there are.
-pub fn Site.name_day_berths(edit self, edit rng: random.Rng) {
-  berths = @berths()
-  @day = List.filled_by(1 + rng.below(3), _ => berths[rng.below(berths.size)])
-}
 
 pub fn Site.file(self) -> Text {
   var lines: List<Text> = ["cell 2", "depth 3", "limit {@limit}", "passage {@passage}"]
@@ -161,7 +40,7 @@ pub fn Site.file(self) -> Text {
   (lines + ["map"] + drawn_rows(@marks)).join("\n")
 }
 
-fn drawn_rows(marks: Grid<Char>) -> List<Text> {
+pub fn drawn_rows(marks: Grid<Char>) -> List<Text> {
   marks.area.cells()
     .map(cell => "{marks.at(cell)}")
     .chunks(marks.area.right)
@@ -172,7 +51,7 @@ fn Wall.title(self) -> Text {
   "{@name} from {@start.column},{@start.row} to {@end.column},{@end.row} reflects {@reflection}"
 }
 
-fn Wall.cells(self) -> List<Cell> {
+pub fn Wall.cells(self) -> List<Cell> {
   (east, south) = (@end.column - @start.column, @end.row - @start.row)
   steps = max(max(east.abs(), south.abs()), 1)
   List.filled_by(steps + 1, step => Cell {
@@ -181,7 +60,7 @@ fn Wall.cells(self) -> List<Cell> {
   })
 }
 
-fn is_water(marks: Grid<Char>, cell: Cell) -> Bool {
+pub fn is_water(marks: Grid<Char>, cell: Cell) -> Bool {
   not marks.area.has(cell) or marks.at(cell) is not '#' | ':' | '●'
 }
 
@@ -198,7 +77,7 @@ fn Site.cells_of(self, berth: Char) -> List<Cell> {
   @marks.area.cells().filter(cell => @marks.at(cell) == berth)
 }
 
-fn Site.berths(self) -> List<Char> {
+pub fn Site.berths(self) -> List<Char> {
   "ABCDE".char_list().filter(berth => not @cells_of(berth).is_empty())
 }
 

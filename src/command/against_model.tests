@@ -3,6 +3,7 @@ import random
 import server/scenarios { run_command }
 import ../main { refusal, with_harbor }
 import ../model
+import ../sites
 import ../units { Length }
 
 // Compares the output for this harbor with the plain model's, and returns it.
@@ -21,7 +22,7 @@ fn checked_report(site: model.Site, budget: Length?) -> Text {
 
 fn checked_output(seed: u32) -> Text {
   var rng = random.new(seed)
-  checked_report(model.random_site(edit rng), none)
+  checked_report(sites.random_site(edit rng), none)
 }
 
 test "the report on any small harbor is the plain model's" (seed: u32) with scenarios {
@@ -53,8 +54,7 @@ test "the model's harbors lead to every kind of finding" with scenarios {
 
 test "any candidate's map is the plain model's, even if it's ruled out" (seed: u32) with scenarios {
   set_time_limit(120s)
-  var rng = random.new(seed), site = model.random_site(edit rng)
-  while site.refusal() is not none { site = model.random_site(edit rng) }
+  site = sites.accepted(seed, sites.random_site)
   with_harbor(site.file(), () => {
     for (name, map) in site.candidate_maps() {
       printed = run_command("harbor --show {name}").stdout
@@ -67,7 +67,7 @@ test "with any budget, the report on any small harbor is the plain model's" (see
     with scenarios {
   set_time_limit(120s)
   var rng = random.new(seed)
-  site = model.random_site(edit rng)
+  site = sites.random_site(edit rng)
   with_harbor("", () => {
     _ = checked_report(site, Length.units(500 * (1 + rng.below(60))))
   })
@@ -75,7 +75,7 @@ test "with any budget, the report on any small harbor is the plain model's" (see
 
 fn check_bay(seed: u32) {
   var rng = random.new(seed)
-  site = model.random_bay(edit rng)
+  site = sites.random_bay(edit rng)
   with_harbor("", () => {
     _ = checked_report(site, Length.units(1000 * (10 + rng.below(20))))
   })
@@ -93,9 +93,9 @@ test "in bays with many candidates, the plans are the plain model's" with scenar
 test "with named breakwaters and a search, the plans are the plain model's" (seed: u32)
     with scenarios {
   set_time_limit(120s)
-  var rng = random.new(seed), site = model.random_chicane(edit rng)
+  var rng = random.new(seed), site = sites.random_chicane(edit rng)
   budget = Length.units(1000 * (24 + rng.below(8)))
-  site.add_search(edit rng)
+  sites.add_search(edit site, edit rng)
   with_harbor("", () => { _ = checked_report(site, budget) })
 }
 
@@ -104,12 +104,12 @@ test "with day berths, the report on any small harbor is the plain model's" (see
   set_time_limit(120s)
   var rng = random.new(seed)
   var site = if rng.below(2) == 0 {
-    model.random_site(edit rng)
+    sites.random_site(edit rng)
   } else {
-    model.random_basin(edit rng)
+    sites.random_basin(edit rng)
   }
 
-  site.name_day_berths(edit rng)
+  sites.name_day_berths(edit site, edit rng)
   budget: Length? = if rng.below(2) == 0 { none } else { Length.units(500 * (1 + rng.below(60))) }
   with_harbor("", () => { _ = checked_report(site, budget) })
 }
@@ -118,8 +118,8 @@ test "in bays with many candidates and day berths, the plans are the plain model
   set_time_limit(120s)
   with_harbor("", () => {
     printed = List.filled_by(4, seed => {
-      var rng = random.new(u32(seed + 1)), site = model.random_bay(edit rng)
-      site.name_day_berths(edit rng)
+      var rng = random.new(u32(seed + 1)), site = sites.random_bay(edit rng)
+      sites.name_day_berths(edit site, edit rng)
       checked_report(site, 12)
     })
 

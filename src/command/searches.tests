@@ -4,6 +4,7 @@ import server/scenarios { run_command }
 import ../harbor_file
 import ../main { whole_report, with_harbor }
 import ../model
+import ../sites
 import ../sketches { cove }
 import ../units { Length }
 
@@ -168,11 +169,11 @@ fn calm_as_advised(site: model.Site, budget: Length) -> Int {
 
 test "adding a search never leaves fewer calm berths" (seed: u32) with scenarios {
   set_time_limit(120s)
-  var rng = random.new(seed), site = model.random_chicane(edit rng)
+  var rng = random.new(seed), site = sites.random_chicane(edit rng)
   budget = Length.units(1000 * (24 + rng.below(8)))
   with_harbor("", () => {
     before = calm_as_advised(site, budget)
-    site.add_search(edit rng)
+    sites.add_search(edit site, edit rng)
     expect calm_as_advised(site, budget) >= before
   })
 }
