@@ -329,9 +329,43 @@ fn Site.schemes_listed(self, today: [Meters], budget: Length) -> List<Scheme> {
 // The lines that the keeper should read with `--all`, in the form that `gist` gives.
 pub fn Site.report(self, budget: Length?) -> List<Text> {
   today = @waves_at_berths([])
-  (calm, total) = (@calm_count(today), today.size)
-  var lines = @map_rows([])
-  lines.push("Calm berths today: {calm} of {total}, at a limit of {units.show(@limit)}")
+  ranked = @ranked_alone(today)
+  var lines = @map_rows([]) + @today_lines(today) + @candidate_lines(today, ranked, budget)
+  var best = copy ranked.first()
+  if budget is some(most) {
+    listed = @schemes_listed(today, most)
+    lines.append(@plan_lines(today, listed, most))
+    best = copy listed.first()
+  }
+
+  if best is some(advised) and @calm_count(advised.waves) > @calm_count(today) {
+    lines
+      + @map_rows(advised.walls)
+      + @advice_lines(today, advised, budget)
+      + @close_lines(advised.waves)
+  } else {
+    lines + [@why_nothing_is_built(today, budget)] + @close_lines(today)
+  }
+}
+
+// Returns a scheme for each wall that cuts no berth off, best first. Length doesn't count here.
+fn Site.ranked_alone(self, today: [Meters]) -> List<Scheme> {
+  @walls
+    .filter(wall => @cut_off([wall]).is_empty())
+    .map(wall => Scheme { walls: [wall], length: @length(wall), waves: @waves_at_berths([wall]) })
+    .sorted_by(
+      scheme => (
+        -@calm_count(scheme.waves),
+        @left_rough(today, scheme.waves, was_calm: true).size,
+        scheme.waves.max() else panic("there's a berth"),
+      )
+    )
+}
+
+fn Site.today_lines(self, today: [Meters]) -> List<Text> {
+  var lines: List<Text> = [
+    "Calm berths today: {@calm_count(today)} of {today.size}, at a limit of {units.show(@limit)}",
+  ]
   for index, berth in @guests() {
     verdict = if today[index] <= @limit { "calm" } else { "rough" }
     warning = if @close_berths(today).has(berth) { ", but close" } else { "" }
@@ -340,74 +374,69 @@ pub fn Site.report(self, budget: Length?) -> List<Text> {
 
   uncounted = @berths().filter(berth => @day.has(berth))
   if not uncounted.is_empty() { lines.push("Day berths, not counted: {names(uncounted)}") }
+  lines
+}
+
+fn Site.candidate_lines(self, today: [Meters], ranked: [Scheme], budget: Length?) -> List<Text> {
+  if @walls.is_empty() {
+    return ["There are no candidates to try. Add a `breakwater` or a `search` line."]
+  }
 
   closed = @walls.filter(wall => not @cut_off([wall]).is_empty())
-  ranked = @walls
-    .filter(wall => not closed.has(wall))
-    .map(wall => (wall, @waves_at_berths([wall])))
-    .sorted_by(
-      ((_, waves)) => (
-        -@calm_count(waves),
-        @left_rough(today, waves, was_calm: true).size,
-        waves.max() else panic("there's a berth"),
-      )
-    )
-  lines.push(
-    if @walls.is_empty() {
-      "There are no candidates to try. Add a `breakwater` or a `search` line."
-    } else {
-      "Candidates, best first: {ranked.size} solved, {closed.size} ruled out"
-    }
-  )
-
-  for (wall, waves) in ranked {
-    lines.push("{@heading(wall, budget)}: {@calm_count(waves)} of {total} calm")
-    lines.append(@effects(today, waves))
+  var lines: List<Text> = ["Candidates, best first: {ranked.size} solved, {closed.size} ruled out"]
+  for scheme in ranked {
+    lines.append(@entry_lines(@heading(scheme.walls[0], budget), today, scheme.waves))
   }
 
   for wall in closed {
     lines.push("{@heading(wall, budget)}: ruled out, cuts off {names(@cut_off([wall]))}")
   }
 
-  var advised =
-    ranked.first().map(((wall, waves)) => Scheme { walls: [wall], length: @length(wall), waves })
-  if budget is some(most) {
-    listed = @schemes_listed(today, most)
-    if not listed.is_empty() { lines.push("Plans within {units.show(most)}, best first") }
-    for scheme in listed {
-      name = scheme.walls.map(wall => wall.name).join(" + ")
-      lines.push("{name}, {meters(scheme.length)}: {@calm_count(scheme.waves)} of {total} calm")
-      lines.append(@effects(today, scheme.waves))
-    }
-
-    advised = copy listed.first()
-  }
-
-  var close = @close_berths(today)
-  if advised is some(Scheme { walls, length, waves }) and @calm_count(waves) > calm {
-    close = @close_berths(waves)
-    lines.append(@map_rows(walls))
-    for wall in walls { lines.push("Recommended: {@heading(wall, budget)}") }
-    if budget is some(most) { lines.push("Length: {meters(length)} of {units.show(most)}") }
-    lines.push("Calm berths: {@calm_count(waves)} of {total}, up from {calm}")
-    for (label, was_calm) in [("No longer calm", true), ("Still rough", false)] {
-      rough = @left_rough(today, waves, was_calm)
-      if not rough.is_empty() { lines.push("{label}: {names(rough)}") }
-    }
-  } else if calm == total {
-    lines.push("No breakwater is needed: every berth is calm today.")
-  } else if budget is some(most) {
-    lines.push(
-      "No breakwater is recommended: no plan was found within {units.show(most)} that gives more calm berths."
-    )
-  } else {
-    lines.push(
-      "No breakwater is recommended: no candidate gives more calm berths and leaves all open."
-    )
-  }
-
-  if not close.is_empty() { lines.push("Close to the limit: {names(close)}") }
   lines
+}
+
+fn Site.plan_lines(self, today: [Meters], listed: [Scheme], budget: Length) -> List<Text> {
+  if listed.is_empty() { return [] }
+  var lines: List<Text> = ["Plans within {units.show(budget)}, best first"]
+  for scheme in listed {
+    name = scheme.walls.map(wall => wall.name).join(" + ")
+    lines.append(@entry_lines("{name}, {meters(scheme.length)}", today, scheme.waves))
+  }
+
+  lines
+}
+
+fn Site.entry_lines(self, heading: Str, today: [Meters], built: [Meters]) -> List<Text> {
+  ["{heading}: {@calm_count(built)} of {today.size} calm"] + @effects(today, built)
+}
+
+fn Site.advice_lines(self, today: [Meters], advised: Scheme, budget: Length?) -> List<Text> {
+  Scheme { walls, length, waves } = advised
+  var lines = walls.map(wall => "Recommended: {@heading(wall, budget)}")
+  if budget is some(most) { lines.push("Length: {meters(length)} of {units.show(most)}") }
+  lines.push("Calm berths: {@calm_count(waves)} of {today.size}, up from {@calm_count(today)}")
+  for (label, was_calm) in [("No longer calm", true), ("Still rough", false)] {
+    rough = @left_rough(today, waves, was_calm)
+    if not rough.is_empty() { lines.push("{label}: {names(rough)}") }
+  }
+
+  lines
+}
+
+fn Site.why_nothing_is_built(self, today: [Meters], budget: Length?) -> Text {
+  if @calm_count(today) == today.size {
+    "No breakwater is needed: every berth is calm today."
+  } else if budget is some(most) {
+    "No breakwater is recommended: "
+      + "no plan was found within {units.show(most)} that gives more calm berths."
+  } else {
+    "No breakwater is recommended: no candidate gives more calm berths and leaves all open."
+  }
+}
+
+fn Site.close_lines(self, waves: [Meters]) -> List<Text> {
+  close = @close_berths(waves)
+  if close.is_empty() { [] } else { ["Close to the limit: {names(close)}"] }
 }
 
 // Leaves out of a printed report its spacing, its headings and legends, and all about single seas.
