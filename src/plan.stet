@@ -3,8 +3,8 @@ import ./breakwater { Breakwater }
 import ./chart { Chart }
 import ./grid { Cell }
 import ./harbor { Harbor }
-import ./study { Trial, calm_count }
-import ./survey { Condition }
+import ./study { Trial }
+import ./survey { Condition, calm_count, highest_wave, spoiled_count }
 import ./units { Extent, Meters }
 
 // A breakwater of a plan, with its place among the candidates and its length on today's chart.
@@ -118,8 +118,8 @@ pub fn Plan.rank(self, today: [Condition]) -> (Int, Extent, Int, Meters, List<In
   (
     -calm_count(@berths),
     total_length(@parts),
-    study.spoiled_count(today, @berths),
-    study.highest_wave(@berths),
+    spoiled_count(today, @berths),
+    highest_wave(@berths),
     @parts.map(part => part.place),
   )
 }

@@ -3,8 +3,8 @@ import parallel
 import ./breakwater { Breakwater }
 import ./harbor { Harbor }
 import ./plan { Part, Plan, built_on, leave_open, total_length }
-import ./study { Study, Trial, calm_count }
-import ./survey { Condition }
+import ./study { Study, Trial }
+import ./survey { Condition, calm_count }
 import ./units { Length }
 
 pub data Planner {

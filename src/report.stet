@@ -6,8 +6,8 @@ import ./effect { Effect }
 import ./harbor { Harbor }
 import ./picture
 import ./plan { Plan, total_length }
-import ./study { Study, calm_count }
-import ./survey { Condition, Pattern }
+import ./study { Study }
+import ./survey { Condition, Pattern, calm_count }
 import ./units { Length }
 
 pub fn seas(harbor: Harbor) -> Text {

@@ -2,7 +2,7 @@
 import parallel
 import ./breakwater { Breakwater }
 import ./harbor { Harbor }
-import ./survey { Condition }
+import ./survey { Condition, calm_count, highest_wave, spoiled_count }
 import ./units { Meters }
 
 // A candidate that leaves every berth open, and how each guest berth fares with it.
@@ -14,18 +14,6 @@ pub data Study {
   ranked: List<Trial>,  // best first
   rejected: List<Rejection>,
   recommended: Trial?,
-}
-
-pub fn calm_count(berths: [Condition]) -> Int { berths.count(berth => berth.is_calm) }
-
-pub fn spoiled_count(today: [Condition], built: [Condition]) -> Int {
-  var spoiled = 0
-  for index, berth in built { spoiled += Int(today[index].is_calm and not berth.is_calm) }
-  spoiled
-}
-
-pub fn highest_wave(berths: [Condition]) -> Meters {
-  berths.map(berth => berth.height).max() else panic("a harbor has a guest berth")
 }
 
 // With the breakwater built, a boat can get from every berth to open water.

@@ -170,3 +170,15 @@ pub spec fn are_conditions_on(berths: [Condition], harbor: Harbor, chart: Chart)
     and has_every_sea(solved, harbor.seas)
     and berths == conditions(harbor, solved)
 }
+
+pub fn calm_count(berths: [Condition]) -> Int { berths.count(berth => berth.is_calm) }
+
+pub fn spoiled_count(today: [Condition], built: [Condition]) -> Int {
+  var spoiled = 0
+  for index, berth in built { spoiled += Int(today[index].is_calm and not berth.is_calm) }
+  spoiled
+}
+
+pub fn highest_wave(berths: [Condition]) -> Meters {
+  berths.map(berth => berth.height).max() else panic("a harbor has a guest berth")
+}
