@@ -62,7 +62,7 @@ fn findings(text: Str, options: Options) -> Text {
       and identical(studied, site)
       and identical(judged, today)
       and budget == options.budget
-      and if budget is none { plan.is_just(recommended, found.recommended) }
+      and if budget is none { identical(recommended, found.recommended) }
   }
 
   // Plans are made from that study, for the budget that was given, and the first is recommended.
@@ -111,11 +111,11 @@ fn findings(text: Str, options: Options) -> Text {
     if not plans.is_empty() { sections.push(report.plans(site, today, plans, budget)) }
     copy plans.first()
   } else {
-    tried.recommended.map(trial => Plan.alone(site, candidates, trial))
+    tried.recommended
   }
 
   if requested is some(shown) {
-    is_ruled_out = tried.rejected.any(rejection => rejection.breakwater == shown)
+    is_ruled_out = tried.rejected.any(rejection => rejection.part.breakwater == shown)
     warning = if is_ruled_out { ", which is ruled out" } else { "" }
     when = "with {shown.name} ({breakwater.mark}){warning}"
     sections.push(maps_of(when, site, shown.built_on(site.chart), options.each_sea))

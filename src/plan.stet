@@ -1,9 +1,8 @@
-// Breakwaters that are built together.
+// One breakwater, or several that are built together.
 import ./breakwater { Breakwater }
 import ./chart { Chart }
 import ./grid { Cell }
 import ./harbor { Harbor }
-import ./study { Trial }
 import ./survey { Condition, calm_count, highest_wave, spoiled_count }
 import ./units { Extent, Meters }
 
@@ -21,27 +20,40 @@ pub spec fn Part.is_of(self, harbor: Harbor, candidates: [Breakwater]) -> Bool {
     and @breakwater.measures(@length, harbor.chart, harbor.sizes.cell)
 }
 
-// With all of the parts built, a boat can get from every berth to open water. Here and below, a
-// single part's chart is the one that its trial built, which `built_on` claims is the same.
+pub fn Part.new(harbor: Harbor, candidates: [Breakwater], place: Int) -> Part {
+  claim identical(result.breakwater, candidates[place]) and result.is_of(harbor, candidates)
+
+  breakwater = candidates[place]
+  Part { place, breakwater, length: breakwater.length(harbor.chart, harbor.sizes.cell) }
+}
+
+// With all of the parts built, no berth is cut off.
 pub spec fn leave_open(parts: [Part], harbor: Harbor) -> Bool {
   opaque
 
-  if parts.size == 1 {
-    return harbor.is_open_on(parts[0].breakwater.built_on(harbor.chart))
-  }
-
   built_on(parts, harbor.chart) returns _ and harbor.is_open_on(built_on(parts, harbor.chart))
+}
+
+// Names the berths that would be cut off with all of the parts built.
+pub fn berths_cut_off_by(parts: [Part], harbor: Harbor) -> List<Text> {
+  claim result.is_empty() == leave_open(parts, harbor)
+
+  harbor.berths_cut_off(built_on(parts, harbor.chart))
 }
 
 // Its berths were solved with all of it in place.
 pub spec fn Plan.is_solved(self, harbor: Harbor) -> Bool {
   opaque
 
-  if @parts.size == 1 {
-    return survey.are_conditions_on(@berths, harbor, @parts[0].breakwater.built_on(harbor.chart))
-  }
-
   survey.are_conditions_on(@berths, harbor, built_on(@parts, harbor.chart))
+}
+
+// It's one or more of the candidates, it cuts no berth off, and it has been solved.
+pub spec fn Plan.is_sound(self, harbor: Harbor, candidates: [Breakwater]) -> Bool {
+  not @parts.is_empty()
+    and every part in @parts { part.is_of(harbor, candidates) }
+    and leave_open(@parts, harbor)
+    and @is_solved(harbor)
 }
 
 pub fn Plan.new(harbor: Harbor, parts: [Part]) -> Plan {
@@ -51,30 +63,6 @@ pub fn Plan.new(harbor: Harbor, parts: [Part]) -> Plan {
 
   patterns = survey.patterns(harbor, built_on(parts, harbor.chart))
   Plan { parts, berths: survey.conditions(harbor, patterns) }
-}
-
-pub fn Plan.alone(harbor: Harbor, candidates: [Breakwater], trial: Trial) -> Plan {
-  claim is_just(result, trial)
-  claim result.parts[0].length == trial.breakwater.length(harbor.chart, harbor.sizes.cell)
-  claim if trial.is_sound(harbor, candidates) {
-    result.parts[0].is_of(harbor, candidates)
-      and leave_open(result.parts, harbor)
-      and result.is_solved(harbor)
-  }
-
-  Trial { breakwater, berths } = trial
-  place = candidates.find(breakwater) else panic("only candidates are tried")
-  length = breakwater.length(harbor.chart, harbor.sizes.cell)
-  Plan { parts: [Part { place, breakwater, length }], berths }
-}
-
-// The plan is the trial's breakwater alone, with the trial's berths, or else there's neither.
-pub spec fn is_just(plan: Plan?, trial: Trial?) -> Bool {
-  only = trial else return plan is none
-  plan is some(given)
-    and given.parts.size == 1
-    and identical(given.parts[0].breakwater, only.breakwater)
-    and identical(given.berths, only.berths)
 }
 
 pub fn Plan.name(self) -> Text { @parts.map(part => part.breakwater.name).join(" + ") }

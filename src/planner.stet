@@ -2,8 +2,8 @@
 import parallel
 import ./breakwater { Breakwater }
 import ./harbor { Harbor }
-import ./plan { Part, Plan, built_on, leave_open, total_length }
-import ./study { Study, Trial }
+import ./plan { Part, Plan, berths_cut_off_by, built_on, leave_open, total_length }
+import ./study { Study }
 import ./survey { Condition, calm_count }
 import ./units { Length }
 
@@ -18,14 +18,12 @@ spec fn Planner.has_candidates(self, parts: [Part]) -> Bool {
   every part in parts { part.is_of(@harbor, @candidates) }
 }
 
-// It's one or more of the candidates, is within the budget, and cuts no berth off. Its berths were
-// solved with all of it in place.
+spec fn Planner.is_within_budget(self, parts: [Part]) -> Bool {
+  parts.sum(part => part.length.units) * 100 <= @budget.units
+}
+
 spec fn Planner.is_sound(self, given: Plan) -> Bool {
-  not given.parts.is_empty()
-    and @has_candidates(given.parts)
-    and given.parts.sum(part => part.length.units) * 100 <= @budget.units
-    and leave_open(given.parts, @harbor)
-    and given.is_solved(@harbor)
+  given.is_sound(@harbor, @candidates) and @is_within_budget(given.parts)
 }
 
 spec fn Planner.are_sound(self, plans: [Plan]) -> Bool {
@@ -41,10 +39,6 @@ spec fn Planner.needs_each_part(self, whole: Plan) -> Bool {
         and calm_count(rest.berths) < calm_count(whole.berths)
     }
   }
-}
-
-spec fn Planner.is_over_budget(self, trial: Trial) -> Bool {
-  trial.breakwater.length(@harbor.chart, @harbor.sizes.cell).units * 100 > @budget.units
 }
 
 // Returns the plan to recommend, then the best that was tried and is shorter, and so on, while they
@@ -68,8 +62,8 @@ pub fn Planner.plans(self, alone: Study) -> List<Plan> {
       calm_count(@today)
     }
 
-    every trial in alone.ranked {
-      @is_over_budget(trial) or calm_count(trial.berths) <= advised
+    every single in alone.ranked {
+      if @is_within_budget(single.parts) { calm_count(single.berths) <= advised }
     }
   }
 
@@ -119,13 +113,13 @@ fn Planner.singles(self, alone: Study) -> List<Plan> {
   proved require alone.is_of(@harbor, @candidates)
 
   claim @are_sound(result)
-  claim every trial in alone.ranked {
-    @is_over_budget(trial) or any single in result { identical(single.berths, trial.berths) }
+  claim every single in alone.ranked {
+    if @is_within_budget(single.parts) {
+      any each in result { identical(each, single) }
+    }
   }
 
-  alone.ranked
-    .map(trial => Plan.alone(@harbor, @candidates, trial))
-    .filter(each => @affords(each.parts))
+  alone.ranked.filter(single => @affords(single.parts))
 }
 
 // This many of a round's best plans are added to in the next.
@@ -181,17 +175,14 @@ fn Planner.try_each(self, proposals: [List<Part>]) -> List<Plan> {
 
   claim if succeeds { @are_sound(result) }
 
-  allowed = parallel.filter(proposals, parts => @affords(parts) and @has_room_for(parts))
+  allowed = parallel.filter(proposals, parts => {
+    @affords(parts) and berths_cut_off_by(parts, @harbor).is_empty()
+  })
+
   parallel.map(allowed, parts => Plan.new(@harbor, parts))
 }
 
 fn Planner.affords(self, parts: [Part]) -> Bool { total_length(parts).units * 100 <= @budget.units }
-
-fn Planner.has_room_for(self, parts: [Part]) -> Bool {
-  claim result == leave_open(parts, @harbor)
-
-  @harbor.berths_cut_off(built_on(parts, @harbor.chart)).is_empty()
-}
 
 // Leaves out breakwaters one at a time, while that gives a better plan, and adds the plans that it
 // tries to `tried`.

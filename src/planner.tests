@@ -29,11 +29,7 @@ test "breakwaters are left out until each one is needed, and what's tried on the
     """
   file = harbor_file.parse(walls + cove)
   today = Plan.new(file.harbor, []).berths
-  parts = List.filled_by(3, place => {
-    breakwater = file.candidates[place]
-    Part { place, breakwater, length: breakwater.length(file.harbor.chart, 2) }
-  })
-
+  parts = List.filled_by(3, place => Part.new(file.harbor, file.candidates, place))
   var tried = List<Plan>()
   planner = Planner { harbor: file.harbor, today, candidates: file.candidates, budget: 16 }
   expect planner.trimmed(Plan.new(file.harbor, parts), edit tried).name() == "mole"

@@ -5,7 +5,7 @@ import ./chart { Chart }
 import ./effect { Effect }
 import ./harbor { Harbor }
 import ./picture
-import ./plan { Plan, total_length }
+import ./plan { Part, Plan, total_length }
 import ./study { Study }
 import ./survey { Condition, Pattern, calm_count }
 import ./units { Length }
@@ -74,15 +74,16 @@ pub fn candidates(
   }
 
   var entries = List<Text>(), arms_seen = 0
-  for trial in tried.ranked {
-    arms_seen += Int(trial.breakwater.is_from_search)
-    if trial.breakwater.is_from_search and arms_seen > listed_arms and not lists_all { continue }
-    entries.push(entry(title(harbor, trial.breakwater, budget), harbor, today, trial.berths))
+  for single in tried.ranked {
+    part = single.parts[0]
+    arms_seen += Int(part.breakwater.is_from_search)
+    if part.breakwater.is_from_search and arms_seen > listed_arms and not lists_all { continue }
+    entries.push(entry(title(part, budget), harbor, today, single.berths))
   }
 
   for rejection in tried.rejected {
-    if rejection.breakwater.is_from_search and not lists_all { continue }
-    heading = title(harbor, rejection.breakwater, budget)
+    if rejection.part.breakwater.is_from_search and not lists_all { continue }
+    heading = title(rejection.part, budget)
     entries.push("{heading}: ruled out, cuts off {rejection.cut_off.join(" ")}\n")
   }
 
@@ -149,10 +150,10 @@ fn entry(heading: Str, harbor: Harbor, today: [Condition], built: [Condition]) -
 }
 
 // A breakwater's length is only given if there's a budget.
-fn title(harbor: Harbor, candidate: Breakwater, budget: Length?) -> Text {
-  Breakwater { name, start, end, reflection, .. } = candidate
+fn title(part: Part, budget: Length?) -> Text {
+  Breakwater { name, start, end, reflection, .. } = part.breakwater
   "{name} from {start.column},{start.row} to {end.column},{end.row} reflects {reflection}"
-    + if budget is none { "" } else { ", {candidate.length(harbor.chart, harbor.sizes.cell)} m" }
+    + if budget is none { "" } else { ", {part.length} m" }
 }
 
 pub fn advice(
@@ -204,9 +205,7 @@ fn recommendation(harbor: Harbor, today: [Condition], recommended: Plan?, budget
   }
 
   var text = ""
-  for part in best.parts {
-    text.add("Recommended: {title(harbor, part.breakwater, budget)}\n")
-  }
+  for part in best.parts { text.add("Recommended: {title(part, budget)}\n") }
 
   if budget is some(meters) {
     text.add("Length: {total_length(best.parts)} m of {units.show(meters)}\n")

@@ -1,17 +1,16 @@
 import ./grid { Grid }
 import ./harbor_file
 import ./sketches { conditions, cove, plan_of }
-import ./study { Trial }
 import ./units { Meters }
 
 // Returns the entry and the advice for a candidate that changes the cove's berths like this.
 fn wording(before: [Meters], after: [Meters]) -> (Text, Text) {
   file = harbor_file.parse("breakwater mole from 6,5 to 10,5 reflects 0.3\n" + cove)
   today = conditions(before)
-  trial = Trial { breakwater: file.candidates[0], berths: conditions(after) }
+  mole = Plan { parts: [Part.new(file.harbor, file.candidates, 0)], berths: conditions(after) }
   (
-    entry(title(file.harbor, trial.breakwater, none), file.harbor, today, trial.berths),
-    advice(file.harbor, today, Plan.alone(file.harbor, file.candidates, trial)),
+    entry(title(mole.parts[0], none), file.harbor, today, mole.berths),
+    advice(file.harbor, today, mole),
   )
 }
 
@@ -138,13 +137,16 @@ test "a sea's own map shows that sea alone, and the usual map shows the highest 
 
 test "the arms that are listed are the best five, and every named candidate is listed" {
   file = harbor_file.parse("breakwater mole from 6,5 to 10,5 reflects 0.3\n" + cove)
-  mole = file.candidates[0]
+  mole = Part.new(file.harbor, file.candidates, 0)
   today = conditions([0.3, 0.3, 0.3])
-  arms =
-    List.filled_by(7, index => Breakwater { ..mole, name: "arm-{index}", is_from_search: true })
+  arms = List.filled_by(7, index => Part {
+    ..mole,
+    breakwater: Breakwater { ..mole.breakwater, name: "arm-{index}", is_from_search: true },
+  })
+
   tried = Study {
-    ranked: ([mole] + arms[..6] + [mole]).map(breakwater => Trial { breakwater, berths: today }),
-    rejected: [arms[6], mole].map(breakwater => study.Rejection { breakwater, cut_off: ["B"] }),
+    ranked: ([mole] + arms[..6] + [mole]).map(part => Plan { parts: [part], berths: today }),
+    rejected: [arms[6], mole].map(part => study.Rejection { part, cut_off: ["B"] }),
     recommended: none,
   }
 

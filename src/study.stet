@@ -1,44 +1,29 @@
-// Tries each candidate breakwater, and chooses one.
+// Tries each candidate breakwater alone, as a plan of one part, and chooses one.
 import parallel
 import ./breakwater { Breakwater }
 import ./harbor { Harbor }
+import ./plan { Part, Plan, berths_cut_off_by, leave_open }
 import ./survey { Condition, calm_count, highest_wave, spoiled_count }
 import ./units { Meters }
 
-// A candidate that leaves every berth open, and how each guest berth fares with it.
-pub data Trial { breakwater: Breakwater, berths: List<Condition> }
-
-pub data Rejection { breakwater: Breakwater, cut_off: List<Text> }
+pub data Rejection { part: Part, cut_off: List<Text> }
 
 pub data Study {
-  ranked: List<Trial>,  // best first
+  ranked: List<Plan>,  // best first
   rejected: List<Rejection>,
-  recommended: Trial?,
+  recommended: Plan?,
 }
 
-// With the breakwater built, a boat can get from every berth to open water.
-spec fn leaves_open(harbor: Harbor, breakwater: Breakwater) -> Bool {
-  opaque
-
-  harbor.is_open_on(breakwater.built_on(harbor.chart))
-}
-
-// It's one of the candidates, it cuts no berth off, and its berths were solved with it in place.
-pub spec fn Trial.is_sound(self, harbor: Harbor, candidates: [Breakwater]) -> Bool {
-  any candidate in candidates { identical(candidate, @breakwater) }
-    and leaves_open(harbor, @breakwater)
-    and survey.are_conditions_on(@berths, harbor, @breakwater.built_on(harbor.chart))
-}
-
-// Each candidate was tried if it cuts no berth off, and was ruled out if it does.
+// Each candidate was tried alone if it cuts no berth off, and was ruled out if it does.
 pub spec fn Study.is_of(self, harbor: Harbor, candidates: [Breakwater]) -> Bool {
   @ranked.size + @rejected.size == candidates.size
-    and every trial in @ranked { trial.is_sound(harbor, candidates) }
-    and every rejection in @rejected { not leaves_open(harbor, rejection.breakwater) }
+    and every single in @ranked {
+      single.parts.size == 1 and single.is_sound(harbor, candidates)
+    }
+    and every rejection in @rejected { not leave_open([rejection.part], harbor) }
     and every candidate in candidates {
-      if leaves_open(harbor, candidate) {
-        any trial in @ranked { identical(trial.breakwater, candidate) }
-      }
+      any single in @ranked { identical(single.parts[0].breakwater, candidate) }
+        or any rejection in @rejected { identical(rejection.part.breakwater, candidate) }
     }
 }
 
@@ -49,7 +34,9 @@ pub fn Study.new(harbor: Harbor, today: [Condition], candidates: [Breakwater]) -
 
   // The recommended breakwater cuts no berth off, and gains at least one calm berth.
   claim if succeeds and result.recommended is some(best) {
-    best.is_sound(harbor, candidates) and calm_count(best.berths) > calm_count(today)
+    best.parts.size == 1
+      and best.is_sound(harbor, candidates)
+      and calm_count(best.berths) > calm_count(today)
   }
 
   // None that was tried gives more calm berths than following the advice does.
@@ -60,36 +47,30 @@ pub fn Study.new(harbor: Harbor, today: [Condition], candidates: [Breakwater]) -
       calm_count(today)
     }
 
-    every trial in result.ranked { calm_count(trial.berths) <= advised }
+    every single in result.ranked { calm_count(single.berths) <= advised }
   }
 
-  var allowed = List<Breakwater>(), rejected = List<Rejection>()
-  for index, candidate in candidates {
-    invariant allowed.size + rejected.size == index
+  var allowed = List<Part>(), rejected = List<Rejection>()
+  for place in 0..candidates.size {
+    invariant allowed.size + rejected.size == place
     invariant every each in allowed {
-      any listed in candidates { identical(listed, each) }
+      each.is_of(harbor, candidates) and leave_open([each], harbor)
     }
 
-    invariant every each in allowed { leaves_open(harbor, each) }
-    invariant every each in rejected { not leaves_open(harbor, each.breakwater) }
-
-    invariant every each in candidates[..index] {
-      if leaves_open(harbor, each) {
-        any kept in allowed { identical(kept, each) }
-      }
+    invariant every each in rejected { not leave_open([each.part], harbor) }
+    invariant every candidate in candidates[..place] {
+      any each in allowed { identical(each.breakwater, candidate) }
+        or any each in rejected { identical(each.part.breakwater, candidate) }
     }
 
-    cut_off = berths_cut_off_by(harbor, candidate)
-    if cut_off.is_empty() {
-      allowed.push(candidate)
-    } else {
-      rejected.push(Rejection { breakwater: candidate, cut_off })
-    }
+    part = Part.new(harbor, candidates, place)
+    cut_off = berths_cut_off_by([part], harbor)
+    if cut_off.is_empty() { allowed.push(part) } else { rejected.push(Rejection { part, cut_off }) }
   }
 
-  var ranked = parallel.map(allowed, candidate => Trial.new(harbor, candidate))
-  ranked.sort_by(trial => trial.rank(today))
-  recommended: Trial? = if ranked.first() is some(best)
+  var ranked = parallel.map(allowed, part => Plan.new(harbor, [part]))
+  ranked.sort_by(single => candidate_rank(today, single.berths))
+  recommended: Plan? = if ranked.first() is some(best)
       and calm_count(best.berths) > calm_count(today) {
     best
   } else {
@@ -99,25 +80,10 @@ pub fn Study.new(harbor: Harbor, today: [Condition], candidates: [Breakwater]) -
   Study { ranked, rejected, recommended }
 }
 
-fn berths_cut_off_by(harbor: Harbor, candidate: Breakwater) -> List<Text> {
-  claim result.is_empty() == leaves_open(harbor, candidate)
-
-  harbor.berths_cut_off(candidate.built_on(harbor.chart))
-}
-
-fn Trial.new(harbor: Harbor, candidate: Breakwater) -> Trial {
-  claim if succeeds { identical(result.breakwater, candidate) }
-  claim if succeeds {
-    survey.are_conditions_on(result.berths, harbor, candidate.built_on(harbor.chart))
-  }
-
-  patterns = survey.patterns(harbor, candidate.built_on(harbor.chart))
-  Trial { breakwater: candidate, berths: survey.conditions(harbor, patterns) }
-}
-
 // Lower is better: the most calm berths, then the fewest spoiled, then the mildest worst berth.
-fn Trial.rank(self, today: [Condition]) -> (Int, Int, Meters) {
-  claim result.0 == -calm_count(@berths)
+// Unlike `Plan.rank`, it takes no account of length.
+fn candidate_rank(today: [Condition], built: [Condition]) -> (Int, Int, Meters) {
+  claim result.0 == -calm_count(built)
 
-  (-calm_count(@berths), spoiled_count(today, @berths), highest_wave(@berths))
+  (-calm_count(built), spoiled_count(today, built), highest_wave(built))
 }

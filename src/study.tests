@@ -20,9 +20,9 @@ fn study_of(text: Str) -> Study {
 
 test "the calmest candidates lose if they cut a berth off" {
   study = study_of(walls + cove)
-  expect study.recommended?.breakwater.name == "mole"
-  expect study.ranked.map(trial => trial.breakwater.name) == ["mole", "stub"]
-  expect study.rejected.map(each => "{each.breakwater.name}:{each.cut_off.join("")}")
+  expect study.recommended?.name() == "mole"
+  expect study.ranked.map(single => single.name()) == ["mole", "stub"]
+  expect study.rejected.map(each => "{each.part.breakwater.name}:{each.cut_off.join("")}")
     == ["dam:ABC", "slit:ABC", "on-berth:C"]
 }
 
@@ -34,11 +34,10 @@ test "nothing is recommended if every berth is calm already, or none can be" {
 test "of two equal candidates, the first is recommended" {
   twin = "breakwater twin from 10,5 to 6,5 reflects 0.3\n"
   study = study_of(twin + walls + cove)
-  expect study.recommended?.breakwater.name == "twin"
+  expect study.recommended?.name() == "twin"
 }
 
 test "ties go to the candidate that spoils fewer berths, and then to the lower wave" {
-  wall = harbor_file.parse(walls + cove).candidates[0]
   today = conditions([0.1, 0.5, 0.5])
   best_first: List<List<Meters>> = [
     [0.2, 0.2, 0.2],
@@ -46,7 +45,6 @@ test "ties go to the candidate that spoils fewer berths, and then to the lower w
     [0.1, 0.1, 0.9],
     [0.3, 0.1, 0.1],
   ]
-  ranks =
-    best_first.map(heights => Trial { breakwater: wall, berths: conditions(heights) }.rank(today))
+  ranks = best_first.map(heights => candidate_rank(today, conditions(heights)))
   expect ranks[0] < ranks[1] < ranks[2] < ranks[3]
 }
