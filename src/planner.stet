@@ -14,10 +14,14 @@ pub data Planner {
   budget: Length,
 }
 
+// The best plan that a stage of the planning found, and the plans that it tried on the way.
+data Outcome { best: Plan, tried: List<Plan> }
+
 spec fn Planner.has_candidates(self, parts: [Part]) -> Bool {
   every part in parts { part.is_of(@harbor, @candidates) }
 }
 
+// A length counts tenths of a meter, and the budget counts millimeters.
 spec fn Planner.is_within_budget(self, parts: [Part]) -> Bool {
   parts.sum(part => part.length.units) * 100 <= @budget.units
 }
@@ -76,36 +80,35 @@ pub fn Planner.plans(self, alone: Study) -> List<Plan> {
   if calm_count(@today) == @today.size { return [] }
 
   singles = @singles(alone)
-  var tried = List<Plan>()
-  var best = @best_from(singles, edit tried) else return []
+  var found = @best_from(singles) else return []
 
   // Short arms can crowd the named breakwaters out of the rounds, so those get rounds of their own.
   named = singles.filter(single => not single.parts[0].breakwater.is_from_search)
-  if named.size < singles.size
-      and @best_from(named, edit tried) is some(rival)
-      and rival.rank(@today) < best.rank(@today) {
-    best = rival
+  if named.size < singles.size and @best_from(named) is some(rival) {
+    found.tried.extend(rival.tried)
+    if rival.best.rank(@today) < found.best.rank(@today) { found.best = rival.best }
   }
 
-  ever_shorter([best] + @ranked(tried), @today)
+  ever_shorter([found.best] + @ranked(found.tried), @today)
 }
 
-// Returns the best plan that it finds from these singles' breakwaters. It adds all that it tries to
-// `tried`, and isn't swayed by what's there already.
-fn Planner.best_from(self, singles: [Plan], edit tried: List<Plan>) -> Plan? {
-  proved require @are_sound(singles), @are_sound(tried)
+// Plans with these singles' breakwaters alone. It returns none if there are no singles.
+fn Planner.best_from(self, singles: [Plan]) -> Outcome? {
+  proved require @are_sound(singles)
 
-  claim if succeeds { @are_sound(tried) }
-  claim if succeeds and result is some(best) { @is_sound(best) and @needs_each_part(best) }
+  claim if succeeds and result is some(found) {
+    @is_sound(found.best) and @are_sound(found.tried) and @needs_each_part(found.best)
+  }
+
   claim if succeeds {
     every single in singles {
-      result is some(best) and calm_count(best.berths) >= calm_count(single.berths)
+      result is some(found) and calm_count(found.best.berths) >= calm_count(single.berths)
     }
   }
 
   of_rounds = @rounds(singles)
-  tried.extend(of_rounds)
-  @trimmed(try of_rounds.min_by(each => each.rank(@today)), edit tried)
+  trimmed = @trimmed(try of_rounds.min_by(each => each.rank(@today)))
+  Outcome { best: trimmed.best, tried: of_rounds + trimmed.tried }
 }
 
 // Returns the first round's plans, which the study has solved already.
@@ -182,20 +185,23 @@ fn Planner.try_each(self, proposals: [List<Part>]) -> List<Plan> {
   parallel.map(allowed, parts => Plan.new(@harbor, parts))
 }
 
-fn Planner.affords(self, parts: [Part]) -> Bool { total_length(parts).units * 100 <= @budget.units }
+fn Planner.affords(self, parts: [Part]) -> Bool {
+  claim result == @is_within_budget(parts)
 
-// Leaves out breakwaters one at a time, while that gives a better plan, and adds the plans that it
-// tries to `tried`.
-fn Planner.trimmed(self, start: Plan, edit tried: List<Plan>) -> Plan {
-  proved require @is_sound(start), @are_sound(tried)
+  units.to_meters(total_length(parts)) <= @budget
+}
+
+// Leaves out breakwaters one at a time, while that gives a better plan.
+fn Planner.trimmed(self, start: Plan) -> Outcome {
+  proved require @is_sound(start)
 
   claim if succeeds {
-    @is_sound(result) and @are_sound(tried) and @needs_each_part(result)
+    @is_sound(result.best) and @are_sound(result.tried) and @needs_each_part(result.best)
   }
 
-  claim if succeeds { calm_count(result.berths) >= calm_count(start.berths) }
+  claim if succeeds { calm_count(result.best.berths) >= calm_count(start.berths) }
 
-  var best = copy start
+  var best = copy start, tried = List<Plan>()
   while best.parts.size > 1 {
     invariant @is_sound(best) and @are_sound(tried)
 
@@ -209,7 +215,7 @@ fn Planner.trimmed(self, start: Plan, edit tried: List<Plan>) -> Plan {
     best = rival
   }
 
-  best
+  Outcome { best, tried }
 }
 
 // What's left needs no check, since it's shorter and leaves more water.

@@ -30,9 +30,9 @@ test "breakwaters are left out until each one is needed, and what's tried on the
   file = harbor_file.parse(walls + cove)
   today = Plan.new(file.harbor, []).berths
   parts = List.filled_by(3, place => Part.new(file.harbor, file.candidates, place))
-  var tried = List<Plan>()
   planner = Planner { harbor: file.harbor, today, candidates: file.candidates, budget: 16 }
-  expect planner.trimmed(Plan.new(file.harbor, parts), edit tried).name() == "mole"
+  Outcome { best, tried } = planner.trimmed(Plan.new(file.harbor, parts))
+  expect best.name() == "mole"
   expect tried.map(each => each.name())
     == ["mole + post", "west + post", "west + mole", "mole", "west"]
 }
