@@ -83,6 +83,8 @@ pub fn cut_off(chart: Chart, width: Width, moored: [Cell], cells: [Cell]) -> Set
     result.has(cell) == not has_way_out(chart, width, moored, cell)
   }
 
+  claim every cell in result { not has_way_out(chart, width, moored, cell) }
+
   if cells.is_empty() { return Set() }
   positions = reachable_positions(chart, width, moored)
   var found = Set<Cell>()
