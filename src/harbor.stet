@@ -50,7 +50,7 @@ pub fn Harbor.new(
   seas: [Sea],
   chart: Chart,
   berths: [Berth],
-  day_marks: [Char] = [],
+  day_marks: [Char],
 ) -> Harbor {
   claim if succeeds {
     result.sizes == sizes

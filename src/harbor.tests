@@ -6,7 +6,13 @@ import ./sketches { sketch }
 fn harbor_of(rows: [Str], passage: Length) -> Harbor {
   drawn = sketch(rows)
   swell = Sea { name: "swell", period: 9.0, comes_from: 0.0, height: 1 }
-  Harbor.new(Sizes { cell: 1, depth: 4, limit: 0.1, passage }, [swell], drawn.chart, drawn.berths)
+  Harbor.new(
+    Sizes { cell: 1, depth: 4, limit: 0.1, passage },
+    [swell],
+    drawn.chart,
+    drawn.berths,
+    day_marks: [],
+  )
 }
 
 test "a berth is open if boats can reach one end of it, and nothing is built on it" {

@@ -10,7 +10,8 @@ test "a map shows the highest of the seas at each cell" {
   rising = Grid<Meters>.new(drawn.chart.area(), cell => Meters.units(50 * cell.column))
   north = Grid<Meters>.new(drawn.chart.area(), cell => if cell.row == 0 { 0.25 } else { 0 })
   patterns = [Pattern { sea, heights: rising }, Pattern { sea, heights: north }]
-  expect draw(Harbor.new(sizes, [sea], drawn.chart, drawn.berths), drawn.chart, patterns) == """
+  site = Harbor.new(sizes, [sea], drawn.chart, drawn.berths, day_marks: [])
+  expect draw(site, drawn.chart, patterns) == """
       0         10
     0 #A▒▒▒▒▒▓▓▓▓█
     1 ···░░▒▒▓▓▓▓█

@@ -66,7 +66,7 @@ pub fn candidates(
   today: [Condition],
   tried: Study,
   lists_all: Bool,
-  budget: Length? = none,
+  budget: Length?,
 ) -> Text {
   total = tried.ranked.size + tried.rejected.size
   if total == 0 {
@@ -156,12 +156,7 @@ fn title(part: Part, budget: Length?) -> Text {
     + if budget is none { "" } else { ", {part.length} m" }
 }
 
-pub fn advice(
-  harbor: Harbor,
-  today: [Condition],
-  recommended: Plan?,
-  budget: Length? = none,
-) -> Text {
+pub fn advice(harbor: Harbor, today: [Condition], recommended: Plan?, budget: Length?) -> Text {
   close = close_calls(harbor, today, recommended)
   warning = if close.is_empty() { "" } else { "Close to the limit: {close.join(" ")}\n" }
   recommendation(harbor, today, recommended, budget) + warning

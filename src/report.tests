@@ -10,7 +10,7 @@ fn wording(before: [Meters], after: [Meters]) -> (Text, Text) {
   mole = Plan { parts: [Part.new(file.harbor, file.candidates, 0)], berths: conditions(after) }
   (
     entry(title(mole.parts[0], none), file.harbor, today, mole.berths),
-    advice(file.harbor, today, mole),
+    advice(file.harbor, today, mole, budget: none),
   )
 }
 
@@ -88,7 +88,8 @@ test "guest berths that come after a day berth keep their own names" {
       harms  B  0.100 → 0.300 m  no longer calm
 
     """
-  expect advice(site, today, built).ends_with("\nNo longer calm: B\nClose to the limit: C\n")
+  expect advice(site, today, built, budget: none)
+    .ends_with("\nNo longer calm: B\nClose to the limit: C\n")
 }
 
 test "the advice only says that every berth is calm if none is rough" {
@@ -101,7 +102,8 @@ test "the advice only says that every berth is calm if none is rough" {
 
   close = [0, 1, 2].filter(index => heights[index] == 0.2).map(index => "ABC"[index..index + 1])
   warning = if close.is_empty() { "" } else { "Close to the limit: {close.join(" ")}\n" }
-  expect advice(harbor_file.parse(cove).harbor, conditions(heights), none) == expected + warning
+  expect advice(harbor_file.parse(cove).harbor, conditions(heights), none, budget: none)
+    == expected + warning
 }
 
 test "a berth is close from a millimeter over four fifths of the limit, once the advice is built" {
@@ -158,7 +160,7 @@ test "the arms that are listed are the best five, and every named candidate is l
     ),
     (true, "mole arm-0 arm-1 arm-2 arm-3 arm-4 arm-5 mole arm-6 mole", ": ruled out, cuts off B\n"),
   )
-  listed = candidates(file.harbor, today, tried, lists_all)
+  listed = candidates(file.harbor, today, tried, lists_all, budget: none)
   expect listed.starts_with("Candidates, best first: 8 solved, 2 ruled out\n")
   expect listed.lines()
       .filter(line => line.contains(" reflects "))

@@ -28,7 +28,7 @@ test "each sea gets the pattern that it would get alone" {
   together = patterns(site, site.chart)
   expect together.map(pattern => pattern.sea.name).join(" ") == "wind gale ferry"
   for listed in site.seas {
-    alone = Harbor.new(site.sizes, [listed], site.chart, site.berths)
+    alone = Harbor.new(site.sizes, [listed], site.chart, site.berths, day_marks: [])
     expect together.has(patterns(alone, site.chart)[0])
   }
 }
@@ -58,8 +58,13 @@ test "a wall doubles the waves in front of it, stills them a quarter wave out, a
 fn in_open_water(height: Length, comes_from: sea.Bearing, limit: Length) -> Condition {
   drawn = sketch(["A"])
   swell = Sea { name: "swell", period: 9.0, comes_from, height }
-  site =
-    Harbor.new(Sizes { cell: 1, depth: 4, limit, passage: 1 }, [swell], drawn.chart, drawn.berths)
+  site = Harbor.new(
+    Sizes { cell: 1, depth: 4, limit, passage: 1 },
+    [swell],
+    drawn.chart,
+    drawn.berths,
+    day_marks: [],
+  )
   conditions(site, patterns(site, site.chart))[0]
 }
 
