@@ -3,6 +3,7 @@ import unicode
 import ./breakwater { Breakwater }
 import ./chart { Chart }
 import ./effect { Effect }
+import ./findings { Findings, Preview }
 import ./harbor { Harbor }
 import ./picture
 import ./plan { Part, Plan, total_length }
@@ -10,7 +11,56 @@ import ./study { Study }
 import ./survey { Condition, Pattern, calm_count }
 import ./units { Length }
 
-pub fn seas(harbor: Harbor) -> Text {
+spec fn are_from(found: Findings, harbor: Harbor, today: [Condition]) -> Bool {
+  identical(harbor, found.harbor) and identical(today, found.today[..])
+}
+
+pub fn whole(found: Findings, preview: Preview?, lists_all: Bool, each_sea: Bool) -> Text {
+  proved require if preview is some(shown) {
+    survey.are_all_solved_on(shown.patterns, found.harbor, shown.chart)
+  }
+
+  // Each section is given what was found.
+  claim before berths_today(harbor, today) { are_from(found, harbor, today) }
+  claim before candidates(harbor, today, tried, _, _) {
+    are_from(found, harbor, today) and identical(tried, found.tried)
+  }
+
+  claim before plans(harbor, today, listed, budget) {
+    are_from(found, harbor, today) and identical(listed, found.plans[..]) and found.budget == budget
+  }
+
+  // The advice is the study's, or with a budget, the first plan.
+  claim before advice(harbor, today, recommended, budget) {
+    are_from(found, harbor, today)
+      and budget == found.budget
+      and if budget is none {
+        identical(recommended, found.tried.recommended)
+      } else {
+        identical(found.plans.first(), recommended)
+      }
+  }
+
+  Findings { harbor, today, budget, .. } = found
+  var sections: List<Text> = [
+    seas(harbor),
+    maps("today", harbor, harbor.chart, found.patterns, each_sea),
+    berths_today(harbor, today),
+    candidates(harbor, today, found.tried, lists_all, budget),
+  ]
+  if budget is some(meters) and not found.plans.is_empty() {
+    sections.push(plans(harbor, today, found.plans, meters))
+  }
+
+  if preview is some(shown) {
+    sections.push(maps(caption(shown), harbor, shown.chart, shown.patterns, each_sea))
+  }
+
+  sections.push(advice(harbor, today, found.recommended(), budget))
+  sections.join("\n")
+}
+
+fn seas(harbor: Harbor) -> Text {
   var rows: List<List<Text>> = [["sea", "period", "from", "height", "wavelength"]]
   for sea in harbor.seas {
     rows.push([
@@ -25,7 +75,15 @@ pub fn seas(harbor: Harbor) -> Text {
   unicode.format_table(rows, [:left, :right, :right, :right, :right])
 }
 
-pub fn maps(when: Str, harbor: Harbor, chart: Chart, patterns: [Pattern], each_sea: Bool) -> Text {
+fn caption(shown: Preview) -> Text {
+  warning = if shown.is_ruled_out { ", which is ruled out" } else { "" }
+  "with {shown.name} ({breakwater.mark}){warning}"
+}
+
+fn maps(when: Str, harbor: Harbor, chart: Chart, patterns: [Pattern], each_sea: Bool) -> Text {
+  // A map's waves were solved for the land that it shows, with no sea left out.
+  proved require survey.are_all_solved_on(patterns, harbor, chart)
+
   if not each_sea {
     return "Highest wave in any sea, {when}\n{picture.draw(harbor, chart, patterns)}"
   }
@@ -37,7 +95,7 @@ pub fn maps(when: Str, harbor: Harbor, chart: Chart, patterns: [Pattern], each_s
     .join("\n")
 }
 
-pub fn berths_today(harbor: Harbor, today: [Condition]) -> Text {
+fn berths_today(harbor: Harbor, today: [Condition]) -> Text {
   var rows: List<List<Text>> = [["berth", "highest wave", "in sea", ""]]
   for index, condition in today {
     verdict = if condition.is_close(harbor.sizes.limit) {
@@ -61,7 +119,7 @@ pub fn berths_today(harbor: Harbor, today: [Condition]) -> Text {
 // A search may try thousands of arms, so only this many are listed unless all are asked for.
 const listed_arms = 5
 
-pub fn candidates(
+fn candidates(
   harbor: Harbor,
   today: [Condition],
   tried: Study,
@@ -95,7 +153,7 @@ pub fn candidates(
     + entries.join("\n")
 }
 
-pub fn plans(harbor: Harbor, today: [Condition], listed: [Plan], budget: Length) -> Text {
+fn plans(harbor: Harbor, today: [Condition], listed: [Plan], budget: Length) -> Text {
   entries = listed.map(
     each => entry("{each.name()}, {total_length(each.parts)} m", harbor, today, each.berths)
   )
@@ -156,7 +214,7 @@ fn title(part: Part, budget: Length?) -> Text {
     + if budget is none { "" } else { ", {part.length} m" }
 }
 
-pub fn advice(harbor: Harbor, today: [Condition], recommended: Plan?, budget: Length?) -> Text {
+fn advice(harbor: Harbor, today: [Condition], recommended: Plan?, budget: Length?) -> Text {
   close = close_calls(harbor, today, recommended)
   warning = if close.is_empty() { "" } else { "Close to the limit: {close.join(" ")}\n" }
   recommendation(harbor, today, recommended, budget) + warning

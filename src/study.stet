@@ -80,6 +80,10 @@ pub fn Study.new(harbor: Harbor, today: [Condition], candidates: [Breakwater]) -
   Study { ranked, rejected, recommended }
 }
 
+pub fn Study.rules_out(self, candidate: Breakwater) -> Bool {
+  @rejected.any(rejection => rejection.part.breakwater == candidate)
+}
+
 // Lower is better: the most calm berths, then the fewest spoiled, then the mildest worst berth.
 // Unlike `Plan.rank`, it takes no account of length.
 fn candidate_rank(today: [Condition], built: [Condition]) -> (Int, Int, Meters) {

@@ -48,6 +48,11 @@ pub spec fn has_every_sea(solved: [Pattern], seas: [Sea]) -> Bool {
   }
 }
 
+// They were solved for the land on this chart, with no sea left out.
+pub spec fn are_all_solved_on(solved: [Pattern], harbor: Harbor, chart: Chart) -> Bool {
+  has_every_sea(solved, harbor.seas) and are_solved_on(solved, harbor, chart)
+}
+
 // Solves each of the harbor's seas, with the land as it is on this chart. Seas with the same period
 // share their equations, and come out side by side.
 pub fn patterns(harbor: Harbor, chart: Chart) -> List<Pattern> {
