@@ -1,14 +1,21 @@
 # calm-berths
 
-Solves the standing pattern of waves in a small harbor, and chooses where an added breakwater would
-calm the most guest berths.
+calm-berths is a command for the keeper of a small harbor whose guests sleep badly because of the
+waves. You draw the harbor as a map of characters, and list the seas that reach it and the
+breakwaters that you might build. It solves the standing pattern of waves, and tells you which
+breakwater would calm the most guest berths without cutting any berth off. A berth is *calm* if its
+waves meet your limit in every sea that you listed.
+
+## Running it
+
+From this folder, build the program and run it on the example harbor:
 
     stet build -o tmp/calm-berths
     tmp/calm-berths examples/klippviken.harbor
-    tmp/calm-berths examples/klippviken.harbor --each-sea --show west-mole
 
-It prints a map of today's wave heights, each berth's highest wave, the berths that each candidate
-helps or harms, a map with the best candidate in place, and its advice:
+It tries each *candidate* breakwater alone. It prints a map of today's wave heights, each berth's
+highest wave, the berths that each candidate helps or harms, and a map with the best candidate in
+place. The report ends with its advice:
 
     Recommended: arm-54 from 26,19 to 33,12 reflects 0.4
     Calm berths: 7 of 11, up from 3
@@ -20,12 +27,19 @@ as calm, but may turn out rough on a finer map. Today's table says `calm, but cl
 line names those that are close once you've followed the advice. This is a rule of thumb, and no
 bound on the error: a berth that isn't close can turn out rough too.
 
-| Option | |
+For your own harbor, copy the example and change it as [The harbor file](#the-harbor-file)
+describes. Read [What the model leaves out](#what-the-model-leaves-out) before you build anything.
+
+| Option | What it does |
 |-|-|
-| `--budget METERS` | Plans several breakwaters, up to this length in all |
-| `--each-sea` | A map for each sea, in place of one with the highest wave of them all |
-| `--show NAME` | Maps this candidate alone, in place of what's recommended |
-| `--all` | Lists every arm that a search tries, and not just the best five |
+| `--budget METERS` | It plans several breakwaters, up to this length in all. |
+| `--each-sea` | It prints a map for each sea, in place of one with the highest wave of them all. |
+| `--show NAME` | It maps this candidate alone, in place of what's recommended. |
+| `--all` | It lists every arm that a `search` line tries, and not just the best five. |
+
+For example, this shows what the candidate `west-mole` would do in each sea:
+
+    tmp/calm-berths examples/klippviken.harbor --each-sea --show west-mole
 
 It exits with 1 if it refuses the harbor or the name after `--show`, with 2 for a wrong option or a
 file that can't be read, and with 3 if the output can't be written.
@@ -35,11 +49,14 @@ file that can't be read, and with 3 if the output can't be written.
     tmp/calm-berths examples/klippviken.harbor --budget 50
 
 This finds which candidates to build together, with at most 50 m of breakwater. After the
-candidates, it lists the best plan, and then what less would buy, each with the berths that it helps
-or harms:
+candidates, it lists the best plan, and then what less would buy. Here are all six of the example's
+plans, without the berths that each one helps or harms:
 
     arm-54 + arm-260, 45.4 m: 11 of 11 calm
+    west-mole + island, 44.0 m: 9 of 11 calm
+    island + arm-108, 26.0 m: 8 of 11 calm
     arm-54, 22.7 m: 7 of 11 calm
+    west-mole, 20.0 m: 5 of 11 calm
     arm-212, 11.4 m: 4 of 11 calm
 
 The last map and the advice are for the whole plan:
@@ -55,11 +72,15 @@ rounded up to 0.1 m. Breakwaters may touch or cross, and each is paid for in ful
 has more calm berths, and then is shorter.
 
 **A better plan may go untried.** Each candidate is tried alone. Then each round adds every other
-candidate in turn to the ten best plans of the round before, until a round gains nothing on the last.
-Finally, any breakwater that the best plan doesn't need is left out. So two breakwaters that only
-work together can be missed if neither is among the ten best alone. Short arms often take those ten
-places, so your named breakwaters are also planned by themselves, and the better plan is
+candidate in turn to the ten best plans of the round before, until a round gains nothing on the
+last. Finally, any breakwater that the best plan doesn't need is left out. So two breakwaters that
+only work together can be missed if neither is among the ten best alone. Short arms often take those
+ten places, so your named breakwaters are also planned by themselves, and the better plan is
 recommended. Adding `search` lines to a harbor that has none never leaves you fewer calm berths.
+
+**A larger budget can give a longer plan,** since it changes which plans are tried. The example
+calms all 11 berths with 44.5 m for a budget of 46, and with 45.4 m for a budget of 50. So try a few
+budgets before you choose.
 
 Each round can take ten times as long as a whole run with no budget. The example takes about 10 s
 on four cores, where it takes 1 s without one. If every guest berth is calm today, no plans are
@@ -112,17 +133,21 @@ Boats still use a day berth, so a breakwater that cuts one off is ruled out, as 
 - Lengths are in meters and periods in seconds. A sea comes `from` a compass bearing, and its
   `height` is from crest to trough, out in open water.
 - The map comes last, with north at the top. A dot is water. Any other ASCII punctuation mark is a
-  kind of shore, which `reflects` from 0 (nothing) to 1 (the whole height of a wave).
+  kind of shore, which `reflects` from 0 (nothing) to 1 (the whole height) of a wave that meets it
+  head on. At a slant, it reflects more or less than you said.
 - An ASCII letter or digit is a berth. Repeat it over the cells that the boat covers, since the
   roughest of them counts. Cells of one letter are one berth if they share a side, or a corner,
   unless both other cells at that corner are land. Separate patches become `B-1`, `B-2` and so on.
-- A `day` line lists one or more marks, as they're drawn, so `b` isn't `B`. `day B` covers both `B-1`
-  and `B-2`. You may have several such lines, but at least one berth has to be left for guests.
+- A `day` line lists one or more marks, as they're drawn, so `b` isn't `B`. `day B` covers both
+  `B-1` and `B-2`. You may have several such lines, but at least one berth has to be left for
+  guests.
 - A `breakwater` is a straight candidate between two cells. They're given as `column,row`, counted
   from 0 as on the printed maps.
 - A `search` tries arms of that `length` in eight directions from the shore. Those that run the same
   way start at least `every` so many meters apart, in a straight line, so a pier that's nearer than
   that to another shore may get none. You may have any number of both kinds of line.
+
+## When a berth is cut off
 
 A candidate is ruled out if it cuts a berth off. If a boat can leave its berth today without running
 onto another berth, it has to be left such a clear way out. One that can't, such as a boat that's
@@ -160,9 +185,17 @@ Draw a shore that reflects 0 across it, which stops boats and absorbs the waves 
 
 A wavelength needs at least 10 cells, and shorter waves are refused. More is better: around a round
 island, the heights that were sampled are off by up to 15% of the arriving wave's at 12 cells, and
-6% at 36. That can change a verdict. The example's harbor was solved in 96 seas, and again with
-cells a quarter the size and the same shores. Of 342 calm verdicts, 50 turned rough, some of them at
-19 cells to a wavelength. All but two of those had been close.
+6% at 36.
+
+**The error is much worse in a basin with slanting walls.** One whose walls reflect 0.9 was compared
+with a separate solver. At 21 cells to a wavelength, its heights were too low by up to 40% of the
+arriving wave's, against 3% with its walls along the grid. With slanting walls they were still up to
+26% too low at 41 cells, and 5% at 166. When the walls reflected 1 and the basin resonated, they
+were off by over three times the arriving wave's height at all three sizes.
+
+Such errors can change a verdict, even for a berth that isn't close. The example's harbor was solved
+in 96 seas, and again with cells a quarter the size and the same shores. Of 342 calm verdicts, 50
+turned rough, some of them at 19 cells to a wavelength. All but two of those had been close.
 
 So check the advice on a finer map before you build, and redraw slanting shores smoothly on it.
 Redrawing each cell as 4 by 4 turns them into square steps, which make a longer shore. The example
@@ -180,25 +213,26 @@ take the wavelengths and the wave solver's answers as given, and don't show that
 report. Where a rule below compares numbers of calm berths, each berth's verdict is proved, but
 adding them up is only tested.
 
-Proved about the waves:
+These are proved about the waves:
 - Every listed sea is solved for its own period and direction, with the same land and breakwaters
   that are being judged or drawn. Its heights are the solver's, scaled to that sea's height and
   rounded up to the millimeter.
 - A harbor is refused for short waves exactly if a sea has fewer than 10 cells to a wavelength. The
   cell size that's asked for is the largest, to the millimeter, that suits every sea.
 
-Proved about the berths:
+These are proved about the berths:
 - The guest berths are exactly those that no `day` line names, and only they are judged. The waves
   at a day berth change no guest berth's height or verdict.
 - A guest berth is calm exactly if each of its cells meets the limit in every listed sea. Its
   highest wave is the highest in any of those cells and seas, and comes from the sea that's named.
 - Today's verdicts are for the map as you drew it. A candidate's or a plan's are for that map with
   all of it built.
-- A guest berth that a candidate or a plan turns from calm to rough is picked to be listed as harmed.
+- A guest berth that a candidate or a plan turns from calm to rough is picked to be listed as
+  harmed.
 - The berths that are picked to be named as close are exactly those that are calm, but above four
   fifths of the limit, once you've followed the advice.
 
-Proved about the ways out, for day berths too:
+These are proved about the ways out, for day berths too:
 - A candidate is ruled out exactly if it cuts a berth off, and no listed plan cuts one off. A boat
   here is a square as wide as the passage, in whole cells, that starts over any one cell of its
   berth. The berth is cut off if:
@@ -211,7 +245,7 @@ Proved about the ways out, for day berths too:
   berth, or any berth if there's no clear way out today.
 - No harbor is refused because the only way out of a berth leads through another.
 
-Proved about the breakwaters:
+These are proved about the breakwaters:
 - A breakwater turns the water cells nearest to its line into shore with its own reflection, and
   changes no other cell. Where those of a plan share a cell, it reflects as the first of them does.
 - Its length is the water cells that it covers today, times the cell size and its slant, rounded up
@@ -219,7 +253,7 @@ Proved about the breakwaters:
 - An arm takes its length and its reflection from the same `search` line.
 - No arm covers land, or passes between two cells of land that touch at a corner.
 
-Proved about the advice:
+These are proved about the advice:
 - With no budget, the recommended breakwater is a candidate that cuts no berth off, and gives more
   calm berths than today.
 - With a budget, every listed plan is made of candidates, fits the budget, and gives more calm
@@ -229,24 +263,35 @@ Proved about the advice:
   build nothing, unless it's ruled out or over budget. An untried plan of several may do better.
 - If every guest berth is calm today, no plan of several breakwaters is tried.
 
-Checked on every run: each solution is put back into the grid's equations, and the run is refused
-if it doesn't satisfy them. That doesn't show that they're the right equations.
+One thing is checked on every run. Each solution is put back into the grid's equations, and the run
+is refused if it doesn't satisfy them. That doesn't show that they're the right equations.
 
-Only tested:
-- The wavelengths and the solver. They're compared with exact answers for an empty sea, channels, a
-  round island, and straight shores that a wave meets head on. (At a slant, a shore reflects more or
-  less than you said.) Turning or mirroring a map, or drawing more sea around it, is tested to leave
-  the heights as they were.
-- Reading the file, including which cells are land, which make up each berth, and which marks the
-  `day` lines name.
-- Which arms a search proposes, and where they start and end, against a plain search on random maps.
-- Adding up the calm berths, breaking ties, naming the berths that are cut off, choosing which
-  candidates to list and to map, and all the printed maps and text, including the rows for harmed
-  berths and the marks for close ones. Whole reports on random small harbors are compared with
-  those of a plain model, src/model.tests, which uses the same solver.
-- Which plans of several breakwaters are tried, the order of a plan's breakwaters, how plans rank,
-  and which shorter ones are listed. These are compared with the same model.
-- That adding a search costs no calm berth, on random bays that are run with and without one.
-- That the whole report ignores the waves at day berths, ties included: against the same model, and
-  against one harbor with their letters rubbed out. Whole reports with no `day` line are tested too.
-- The refusals' wording, the exit codes, and that a wide passage doesn't stall a run.
+The rest is only tested:
+- The wavelengths and the solver are compared with exact answers for an empty sea, channels, a round
+  island, and straight shores that a wave meets head on. Turning or mirroring a map, or drawing more
+  sea around it, is tested to leave the heights as they were.
+- Reading the file is tested, including which cells are land, which make up each berth, and which
+  marks the `day` lines name.
+- The arms that a search proposes, and where they start and end, are compared with those of a plain
+  search on random maps.
+- Whole reports on random small harbors are compared with those of a plain model, src/model.tests,
+  which uses the same solver. That tests adding up the calm berths, breaking ties, naming the berths
+  that are cut off, choosing which candidates to list and to map, and the printed maps and text,
+  including the rows for harmed berths and the marks for close ones.
+- The same model tests which plans of several breakwaters are tried, the order of a plan's
+  breakwaters, how plans rank, and which shorter ones are listed.
+- Random bays are run with and without a search, to test that adding one costs no calm berth.
+- The whole report is tested to ignore the waves at day berths, ties included, against the same
+  model and against one harbor with their letters rubbed out.
+- The refusals' wording and the exit codes are tested, and so is that a wide passage doesn't stall a
+  run.
+
+To run the proofs, and then all of the tests, use these commands:
+
+    stet prove --thorough
+    stet test --thorough --scripts
+
+A module's tests are beside it in src/. Those of the whole command are in src/command/, with a file
+for each subject, and the reports that they expect are in src/command/reports/. The scripts in test/
+run the built program on the example and on large harbors. NOTES.md has the rules that must always
+hold, and the finer ones that this page leaves out.
